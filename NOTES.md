@@ -1,0 +1,15 @@
+# Notes
+
+## Open questions about the spec
+- **Which years?** The spec speaks of an overflowing year, but gives no range. It's 1 to 9999 here, as in SQL and Python. Those have four digits in ISO 8601, and 0001-01-01 is a Monday, so every week has a start. The word has room for more.
+- **When does a week start?** On Monday, as in ISO 8601. Quarters start in January, April, July and October.
+- **Should a text that ends in `Z` be read?** The spec says no time zones, so `Z` and offsets are refused, and not dropped.
+
+## Rules that must always hold
+1. Integer order is time order: the earlier of two times always has the smaller word.
+2. I never get a date or time that doesn't exist. Asking for one is reported.
+3. A result before year 1 or after year 9999 is reported, and never wraps.
+4. Adding months keeps my day and time, or lands on the month's last day if my day isn't in it.
+5. Adding a duration moves a time by exactly that much, and the difference gives it back.
+6. What's printed reads back as the same time.
+7. Grouping puts each timestamp in just one group, that of its own period, and allocates nothing per value.
