@@ -1,0 +1,55 @@
+// A slow, plain calendar for the tests to compare with. It shares no code with the package.
+import dateword { DateTime }
+
+pub data Plain { year: Int, month: Int, day: Int, micros: Int }  // micros is since midnight.
+
+pub const micros_per_day = 86_400_000_000
+
+pub fn month_length(year: Int, month: Int) -> Int {
+  is_leap = year % 400 == 0 or (year % 4 == 0 and year % 100 != 0)
+  [31, if is_leap { 29 } else { 28 }, 31, 30, 31, 30, 31, 31, 30, 31, 30, 31][month - 1]
+}
+
+pub fn Plain.of(t: DateTime) -> Plain {
+  micros = ((t.hour() * 60 + t.minute()) * 60 + t.second()) * 1_000_000 + t.microsecond()
+  Plain { year: t.year(), month: t.month(), day: t.day(), micros }
+}
+
+pub fn Plain.packed(self) -> DateTime {
+  seconds = @micros / 1_000_000
+  (hour, minute, second) = (seconds / 3600, seconds / 60 % 60, seconds % 60)
+  DateTime(@year, @month, @day, hour, minute, second, @micros % 1_000_000)
+}
+
+pub fn Plain.next_day(self) -> Plain {
+  if @day < month_length(@year, @month) { return Plain { ..self, day: @day + 1 } }
+  if @month < 12 { return Plain { ..self, month: @month + 1, day: 1 } }
+  Plain { ..self, year: @year + 1, month: 1, day: 1 }
+}
+
+// Visits all 3,652,059 days in order, each with the number of days before it.
+pub fn each_day<E>(visit: fn(Int, Plain) fails E) fails E {
+  var date = Plain { year: 1, month: 1, day: 1, micros: 0 }, number = 0
+  while date.year <= 9999 {
+    visit(number, date)
+    date = date.next_day()
+    number += 1
+  }
+}
+
+// A time for a test to generate. Each field has its own range, so that the ends of each come up
+// often, and those are where carries start.
+pub data Sample {
+  year: Int where 1 <= it <= 9999,
+  month: Int where 1 <= it <= 12,
+  day: Int where 1 <= it <= 31,
+  hour: Int where 0 <= it <= 23,
+  minute: Int where 0 <= it <= 59,
+  second: Int where 0 <= it <= 59,
+  microsecond: Int where 0 <= it <= 999_999,
+}
+
+pub fn Sample.packed(self) -> DateTime {
+  day = min(@day, month_length(@year, @month))
+  DateTime(@year, @month, day, @hour, @minute, @second, @microsecond)
+}
