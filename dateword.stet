@@ -5,6 +5,8 @@ pub module
 
 must not panic
 
+part text
+
 import ./calendar { days_in_month, max_year, min_year }
 import ./layout { Word }
 
@@ -15,7 +17,7 @@ pub type DateTime { word: Word }
 
 DateTime is Ordered
 
-pub type Problem = year_out_of_range | impossible_date | impossible_time
+pub type Problem = year_out_of_range | impossible_date | impossible_time | malformed | too_precise
 
 Problem is Shown {
   fn text(self) -> Text {
@@ -23,6 +25,8 @@ Problem is Shown {
       :year_out_of_range => "the year is outside {min_year} to {max_year}"
       :impossible_date => "there is no such date"
       :impossible_time => "there is no such time of day"
+      :malformed => "expected YYYY-MM-DD or YYYY-MM-DDTHH:MM[:SS[.ffffff]], with no time zone"
+      :too_precise => "the time is finer than a microsecond"
     }
   }
 }

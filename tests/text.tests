@@ -1,0 +1,111 @@
+import dateword { DateTime, Problem }
+import json { Json }
+import ./model { Sample }
+
+test "each form of text is read" {
+  expect DateTime.parse("2024-02-29") == DateTime(2024, 2, 29)
+  expect DateTime.parse("2024-02-29T13:45") == DateTime(2024, 2, 29, 13, 45)
+  expect DateTime.parse("2024-02-29{each("T", "t", " ")}13:45:59")
+    == DateTime(2024, 2, 29, 13, 45, 59)
+}
+
+test "a fraction may have any number of places" {
+  (fraction, microsecond) = each(
+    (".1", 100_000),
+    (",123", 123_000),
+    (".00001", 10),
+    (".123456", 123_456),
+    (".123456000", 123_456),
+  )
+
+  expect DateTime.parse("2024-02-29T13:45:59{fraction}").microsecond() == microsecond
+}
+
+test "nothing is silently dropped" {
+  expect DateTime.parse("2024-02-29T13:45:59.1234567") fails :too_precise
+  time = each("13:45", "13:45:59", "13:45:59.123", "13:45:59.123456")
+  expect DateTime.parse("2024-02-29T{time}{each("Z", "+01:00", "-05", " ")}") fails :malformed
+}
+
+test "a text that's well formed but impossible is reported as that" {
+  expect DateTime.parse(each("2023-02-29", "2024-13-01", "2024-01-00")) fails :impossible_date
+  expect DateTime.parse("2016-12-31T{each("24:00", "23:60", "23:59:60")}") fails :impossible_time
+  expect DateTime.parse("0000-01-01") fails :year_out_of_range
+}
+
+test "a time is printed with a fraction only if it has one" {
+  expect "{DateTime(1, 2, 3, 4, 5, 6)}" == "0001-02-03T04:05:06"
+  expect "{DateTime(2024, 12, 31, 23, 59, 58, 70)}" == "2024-12-31T23:59:58.000070"
+  expect DateTime(2024, 2, 29, 13).date_text() == "2024-02-29"
+  expect DateTime(2024, 2, 29).ascii().as_str() == "2024-02-29T00:00:00.000000"
+}
+
+test "what's printed reads back" (sample: Sample) {
+  t = sample.packed()
+  expect DateTime.parse("{t}") == t
+  expect DateTime.parse(t.ascii().as_str()) == t
+  expect plain_parse("{t}") == t
+}
+
+data Order is Json { placed: DateTime }
+
+test "JSON has the text, and refuses an impossible date" {
+  order = Order { placed: DateTime(2024, 2, 29, 13) }
+  expect json.encode(order) == `{"placed":"2024-02-29T13:00:00"}`
+  expect json.try_decode<Order>(json.encode(order)) == order
+  expect json.try_decode<Order>(`{"placed":"2023-02-29"}`) is none
+}
+
+// Reads one byte at a time.
+fn plain_parse(text: [u8]) -> DateTime {
+  if not (text.size is 10 | 16 | 19 or text.size > 20) { fail Problem.malformed }
+  for at, byte in text {
+    fits = match at {
+      4 | 7 => byte == '-'
+      10 => byte is 'T' | 't' | ' '
+      13 | 16 => byte == ':'
+      19 => byte is '.' | ','
+      else => byte.is_digit()
+    }
+
+    if not fits { fail Problem.malformed }
+  }
+
+  if text.size > 26 and text[26..].any(byte => byte != '0') { fail Problem.too_precise }
+  (hour, minute, second) = (number(text, 11, 2), number(text, 14, 2), number(text, 17, 2))
+  (year, month, day) = (number(text, 0, 4), number(text, 5, 2), number(text, 8, 2))
+  DateTime(year, month, day, hour, minute, second, number(text, 20, 6))
+}
+
+fn number(text: [u8], from: Int, size: Int) -> Int {
+  var total = 0
+  for at in from..from + size { total = total * 10 + Int((text.get(at) else '0') - '0') }
+  total
+}
+
+fn expect_plain_answer(text: [u8]) {
+  expected = plain_parse(text) catch problem {
+    _ = DateTime.parse(text) catch found {
+      expect found == problem
+      return
+    }
+
+    panic("{text.utf8_lossy()} was accepted")
+  }
+
+  expect DateTime.parse(text) == expected
+}
+
+test "every prefix of a text, with any byte changed to any other, is read as a plain parser does" {
+  whole = "2024-02-29T13:45:59.12345600"
+  for size in 0..=whole.size {
+    expect_plain_answer(whole[..size])
+    for at in 0..size {
+      var text = copy whole[..size].bytes
+      for byte in 0..256 {
+        text[at] = u8(byte)
+        expect_plain_answer(text)
+      }
+    }
+  }
+}

@@ -1,0 +1,136 @@
+// Reading and writing ISO 8601 text, whose fields are always in the same places:
+//
+//   YYYY-MM-DDTHH:MM:SS.ffffff
+//   0    5  8  11 14 17 20
+
+part of dateword
+
+import arrays
+
+const date_size = 10
+const minutes_size = 16
+const seconds_size = 19
+const full_size = 26
+
+// Reads `2024-02-29`, `2024-02-29T13:45`, `2024-02-29T13:45:59` or `2024-02-29T13:45:59.25`.
+// The T may be a space or a t, and the point may be a comma. A time zone, or a fraction that isn't
+// a whole number of microseconds, is refused, since dropping it would change the time.
+pub fn DateTime.parse(text: [u8]) -> DateTime fails Problem {
+  claim never allocates
+
+  if text.size < date_size { fail :malformed }
+  century = digit_pairs(u64(text.load_le16(0)), century_shape)
+  date = digit_pairs(text.load_le64(2), date_shape)
+  clock = parse_clock(text)
+  microsecond = if text.size > seconds_size { parse_fraction(text) } else { 0 }
+
+  year = byte_at(century, 0) * 100 + byte_at(date, 0)
+  (hour, minute, second) = (byte_at(clock, 0), byte_at(clock, 3), byte_at(clock, 6))
+  DateTime(year, byte_at(date, 3), byte_at(date, 6), hour, minute, second, microsecond)
+}
+
+// Returns the hour, minute and second in bytes 0, 3 and 6. What the text leaves out is 0.
+inline fn parse_clock(text: [u8]) -> u64 fails Problem {
+  if text.size == date_size { return 0 }
+  if text.size < minutes_size or text[date_size] is not 'T' | 't' | ' ' { fail :malformed }
+  if text.size >= seconds_size { return digit_pairs(text.load_le64(11), clock_shape) }
+  if text.size > minutes_size { fail :malformed }
+  digit_pairs(text.load_le64(8) >> 24, short_clock_shape)
+}
+
+// Returns the microseconds that follow the seconds.
+inline fn parse_fraction(text: [u8]) -> Int fails Problem {
+  require text.size > seconds_size
+
+  if text.size == seconds_size + 1 or text[seconds_size] is not '.' | ',' { fail :malformed }
+
+  // Loading back from the end stays inside the text. Zeros then take the place of missing digits.
+  end = min(text.size, full_size)
+  width = 8 * (end - seconds_size - 1)
+  digits = text.load_le64(end - 8) >> (64 - width)
+  pairs = digit_pairs(digits | (fraction_shape.zeros <<% width), fraction_shape)
+
+  excess = text[end..]
+  if excess.any(byte => byte != '0') {
+    fail if excess.all(byte => byte.is_digit()) { Problem.too_precise } else { Problem.malformed }
+  }
+
+  byte_at(pairs, 0) * 10_000 + byte_at(pairs, 2) * 100 + byte_at(pairs, 4)
+}
+
+// What eight bytes have to look like. `zeros` is the text with 0 for each digit. Adding `headroom`
+// to a byte's difference from that sets its top bit if the difference is more than is allowed.
+data Shape { zeros: u64, headroom: u64 }
+
+const century_shape = shape_of("00")
+const date_shape = shape_of("00-00-00")
+const clock_shape = shape_of("00:00:00")
+const short_clock_shape = shape_of("00:00")
+const fraction_shape = shape_of("00000000")
+
+fn shape_of(example: [u8]) -> Shape {
+  zeros = example.load_le64_padded()
+  headroom = arrays.map(zeros.le_bytes(), byte => if byte == '0' { u8(0x7f - 9) } else { 0x7f })
+  Shape { zeros, headroom: headroom.load_le64(0) }
+}
+
+// Checks eight bytes at once. Each byte of the result is the two-digit number that starts there.
+inline fn digit_pairs(bytes: u64, shape: Shape) -> u64 fails Problem {
+  digits = bytes ^ shape.zeros
+
+  // The sum only wraps if a byte has its top bit set, and that's refused anyway.
+  if ((digits +% shape.headroom) | digits) & 0x8080_8080_8080_8080 != 0 { fail :malformed }
+  digits *% 10 +% (digits >> 8)
+}
+
+inline fn byte_at(bytes: u64, index: Int) -> Int {
+  require 0 <= index < 8
+
+  Int((bytes >> (8 * index)) & 0xff)
+}
+
+// All 26 characters, as in `2024-02-29T13:45:59.000000`, for a caller that mustn't allocate or
+// wants a fixed width. A prefix of it names a period: the first 7 are the month, for instance.
+pub inline fn DateTime.ascii(self) -> [Ascii; 26] {
+  claim never allocates
+
+  (year, microsecond) = (@year(), @microsecond())
+  var out: [Ascii; 26] = blank_text
+  put_pair(edit out, 0, year / 100)
+  put_pair(edit out, 2, year % 100)
+  put_pair(edit out, 5, @month())
+  put_pair(edit out, 8, @day())
+  put_pair(edit out, 11, @hour())
+  put_pair(edit out, 14, @minute())
+  put_pair(edit out, 17, @second())
+  put_pair(edit out, 20, microsecond / 10_000)
+  put_pair(edit out, 22, microsecond / 100 % 100)
+  put_pair(edit out, 24, microsecond % 100)
+  out
+}
+
+const blank_text: [Ascii; 26] = arrays.filled_by(i => Ascii("0000-00-00T00:00:00.000000"[i]))
+
+const pair_texts: [[Ascii; 2]; 100] =
+  arrays.filled_by(n => [Ascii('0' + n / 10), Ascii('0' + n % 10)])
+
+inline fn put_pair(edit out: [Ascii; 26], at: Size, number: Int) {
+  require at + 2 <= full_size, 0 <= number < 100
+
+  out[at..at + 2].copy_from(pair_texts[number])
+}
+
+// Just the date, as in `2024-02-29`.
+pub fn DateTime.date_text(self) -> Text { @ascii()[..date_size].as_str() }
+
+// A time prints as `2024-02-29T13:45:59`, with six more places if it has a fraction. JSON and the
+// other formats use the same text.
+pub DateTime is Shown, FromText {
+  fn text(self) -> Text {
+    @ascii()[..if @microsecond() == 0 { seconds_size } else { full_size }].as_str()
+  }
+
+  fn read(text: Str) -> DateTime? {
+    DateTime.parse(text) catch _ { return none }
+  }
+}
