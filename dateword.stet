@@ -5,9 +5,9 @@ pub module
 
 must not panic
 
-part text
+part periods, text
 
-import ./calendar { days_in_month, max_year, min_year }
+import ./calendar { DayNumber, days_in_month, max_year, min_year }
 import ./layout { Word }
 
 // A time from 0001-01-01T00:00:00 to 9999-12-31T23:59:59.999999. It takes eight bytes, and can be
@@ -113,6 +113,13 @@ spec fn exists(time: Fields) -> Bool {
     and 0 <= second < 60
     and 0 <= microsecond < 1_000_000
 }
+
+spec fn since_midnight(t: DateTime) -> Int {
+  ((t.hour() * 60 + t.minute()) * 60 + t.second()) * 1_000_000 + t.microsecond()
+}
+
+// The whole days since 0001-01-01, which is a Monday.
+spec fn days(t: DateTime) -> Int { calendar.days_before(t.year(), t.month()) + t.day() - 1 }
 
 pub proof fn every_value_exists(time: DateTime) { claim exists(fields(time)) }
 

@@ -27,6 +27,7 @@ pub inline fn hour(word: Word) -> Int { (word >> hour_shift) & 31 }
 pub inline fn minute(word: Word) -> Int { (word >> minute_shift) & 63 }
 pub inline fn second(word: Word) -> Int { (word >> second_shift) & 63 }
 pub inline fn microsecond(word: Word) -> Int { word & 0xf_ffff }
+pub inline fn time_bits(word: Word) -> Word { word & ((1 << day_shift) - 1) }
 
 // The word for midnight on a date.
 pub inline fn pack_date(y: Int, m: Int, d: Int) -> Word {

@@ -1,5 +1,5 @@
 // A slow, plain calendar for the tests to compare with. It shares no code with the package.
-import dateword { DateTime }
+import dateword { DateTime, Unit }
 
 pub data Plain { year: Int, month: Int, day: Int, micros: Int }  // micros is since midnight.
 
@@ -25,6 +25,40 @@ pub fn Plain.next_day(self) -> Plain {
   if @day < month_length(@year, @month) { return Plain { ..self, day: @day + 1 } }
   if @month < 12 { return Plain { ..self, month: @month + 1, day: 1 } }
   Plain { ..self, year: @year + 1, month: 1, day: 1 }
+}
+
+pub fn Plain.previous_day(self) -> Plain {
+  if @day > 1 { return Plain { ..self, day: @day - 1 } }
+  if @month > 1 {
+    return Plain { ..self, month: @month - 1, day: month_length(@year, @month - 1) }
+  }
+
+  Plain { ..self, year: @year - 1, month: 12, day: 31 }
+}
+
+// The days since 0001-01-01, which was a Monday.
+pub fn Plain.days(self) -> Int {
+  var total = (@year - 1) / 400 * 146_097 + @day - 1
+  for year in (@year - 1) / 400 * 400 + 1..@year { total += 337 + month_length(year, 2) }
+  for month in 1..@month { total += month_length(@year, month) }
+  total
+}
+
+pub fn Plain.start_of(self, unit: Unit) -> Plain {
+  match unit {
+    :year => Plain { ..self, month: 1, day: 1, micros: 0 }
+    :quarter => Plain { ..self, month: (@month - 1) / 3 * 3 + 1, day: 1, micros: 0 }
+    :month => Plain { ..self, day: 1, micros: 0 }
+    :week => {
+      var date = Plain { ..self, micros: 0 }
+      for _ in 0..@days() % 7 { date = date.previous_day() }
+      date
+    }
+    :day => Plain { ..self, micros: 0 }
+    :hour => Plain { ..self, micros: @micros.round_down(3_600_000_000) }
+    :minute => Plain { ..self, micros: @micros.round_down(60_000_000) }
+    :second => Plain { ..self, micros: @micros.round_down(1_000_000) }
+  }
 }
 
 // Visits all 3,652,059 days in order, each with the number of days before it.

@@ -1,0 +1,66 @@
+// Which period a time belongs to.
+
+part of dateword
+
+// A kind of period. Weeks start on Monday, and quarters in January, April, July and October.
+pub type Unit = year | quarter | month | week | day | hour | minute | second
+
+type Shift = Int where layout.second_shift <= it <= layout.year_shift
+
+// How many low bits of the word have no say in which period a time is in.
+table shift_of(unit: Unit) -> Shift {
+  :year         => layout.year_shift
+  :quarter      => layout.quarter_shift
+  :month        => layout.month_shift
+  :week or :day => layout.day_shift
+  :hour         => layout.hour_shift
+  :minute       => layout.minute_shift
+  :second       => layout.second_shift
+}
+
+// The first microsecond of the period that this time is in. It's one mask, for all but a week.
+pub inline fn DateTime.truncate(self, unit: Unit) -> DateTime {
+  claim if unit != :week { fields(result) == start_fields(self, unit) }
+  claim if unit == :week {
+    days(result) == days(self) - days(self) % 7 and since_midnight(result) == 0
+  }
+
+  claim never allocates
+
+  start = DateTime { word: @word & (-1 << shift_of(unit)) }
+  if unit == :week { start.monday() } else { start }
+}
+
+inline fn DateTime.monday(self) -> DateTime {
+  claim days(result) == days(self) - days(self) % 7, since_midnight(result) == since_midnight(self)
+
+  number = @day_number()
+  back = number % 7
+  if back < @day() { return DateTime { word: @word - (back << layout.day_shift) } }
+  @on_day(number - back)
+}
+
+// From 1 for Monday to 7 for Sunday.
+pub inline fn DateTime.weekday(self) -> Int { @day_number() % 7 + 1 }
+
+inline fn DateTime.day_number(self) -> DayNumber { calendar.day_number(@year(), @month(), @day()) }
+
+// The same time of day, on another day.
+inline fn DateTime.on_day(self, number: DayNumber) -> DateTime {
+  claim days(result) == number, since_midnight(result) == since_midnight(self)
+
+  (year, month, day) = calendar.date_of(number)
+  DateTime { word: layout.pack_date(year, month, day) + layout.time_bits(@word) }
+}
+
+spec fn start_fields(t: DateTime, unit: Unit) -> Fields {
+  match unit {
+    :year => (t.year(), 1, 1, 0, 0, 0, 0)
+    :quarter => (t.year(), t.month() - (t.month() - 1) % 3, 1, 0, 0, 0, 0)
+    :month => (t.year(), t.month(), 1, 0, 0, 0, 0)
+    :week | :day => (t.year(), t.month(), t.day(), 0, 0, 0, 0)
+    :hour => (t.year(), t.month(), t.day(), t.hour(), 0, 0, 0)
+    :minute => (t.year(), t.month(), t.day(), t.hour(), t.minute(), 0, 0)
+    :second => (t.year(), t.month(), t.day(), t.hour(), t.minute(), t.second(), 0)
+  }
+}
