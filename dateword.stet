@@ -5,7 +5,7 @@ pub module
 
 must not panic
 
-part periods, text
+part differences, periods, text
 
 import ./calendar { DayNumber, days_in_month, max_year, min_year }
 import ./layout { Word }

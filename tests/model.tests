@@ -44,6 +44,8 @@ pub fn Plain.days(self) -> Int {
   total
 }
 
+pub fn Plain.elapsed(self) -> Int { @days() * micros_per_day + @micros }
+
 pub fn Plain.start_of(self, unit: Unit) -> Plain {
   match unit {
     :year => Plain { ..self, month: 1, day: 1, micros: 0 }
