@@ -5,7 +5,7 @@ pub module
 
 must not panic
 
-part differences, periods, text
+part differences, months, periods, text
 
 import ./calendar { DayNumber, days_in_month, max_year, min_year }
 import ./layout { Word }

@@ -46,6 +46,14 @@ pub fn Plain.days(self) -> Int {
 
 pub fn Plain.elapsed(self) -> Int { @days() * micros_per_day + @micros }
 
+// The year may come out of range.
+pub fn Plain.plus_months(self, months: Int) -> Plain {
+  var year = @year, month = @month + months
+  while month > 12 { (year, month) = (year + 1, month - 12) }
+  while month < 1 { (year, month) = (year - 1, month + 12) }
+  Plain { ..self, year, month, day: min(@day, month_length(year, month)) }
+}
+
 pub fn Plain.start_of(self, unit: Unit) -> Plain {
   match unit {
     :year => Plain { ..self, month: 1, day: 1, micros: 0 }

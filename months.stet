@@ -1,0 +1,51 @@
+// Arithmetic in calendar months, whose lengths differ.
+
+part of dateword
+
+// The same day and time, `months` later, or earlier if that's negative. If the day isn't in that
+// month, it's the month's last day, so January 31 plus one month is February 28 or 29.
+pub inline fn DateTime.plus_months(self, months: Int) -> DateTime fails Problem {
+  spec target = @year() * 12 + @month() - 1 + months
+
+  claim succeeds == (1 <= target / 12 <= 9999)
+  claim if succeeds {
+    result.year() == target / 12
+      and result.month() == target % 12 + 1
+      and result.day() == min(@day(), last_day(result.year(), result.month()))
+      and since_midnight(result) == since_midnight(self)
+  }
+
+  claim never allocates
+
+  number = @period_number(:month)
+  if months < min_year * 12 - number or months >= (max_year + 1) * 12 - number {
+    fail :year_out_of_range
+  }
+
+  (year, month) = ((number + months) / 12, (number + months) % 12 + 1)
+  day = min(@day(), days_in_month(year, month))
+  DateTime { word: layout.pack_date(year, month, day) + layout.time_bits(@word) }
+}
+
+// Twelve months for each year, so February 29 becomes February 28 in a common year.
+pub inline fn DateTime.plus_years(self, years: Int) -> DateTime fails Problem {
+  claim succeeds == (1 <= @year() + years <= 9999)
+  claim if succeeds {
+    result.year() == @year() + years and result.month() == @month()
+  }
+
+  @plus_months(years.checked_mul(12) else fail :year_out_of_range)
+}
+
+// The whole months from `start` to this time: the most that `start.plus_months` can go toward it
+// without passing it. It's negative if this time is a month or more earlier.
+pub fn DateTime.months_since(self, start: DateTime) -> Int {
+  claim never allocates
+
+  months = @periods_since(start, :month)
+
+  // Going that far lands in this time's month, so only the day and the time are left to compare.
+  landing = (min(start.day(), days_in_month(@year(), @month())), layout.time_bits(start.word))
+  here = (@day(), layout.time_bits(@word))
+  months - Int(months > 0 and landing > here) + Int(months < 0 and landing < here)
+}
