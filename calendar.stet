@@ -91,3 +91,12 @@ pub spec fn days_before(year: Int, month: Int) -> Int {
 
   365 * past + leap_days + in_year + Int(has_had_leap_day)
 }
+
+// Each month starts when the one before has ended.
+pub proof fn months_follow_on(year: Size, month: Int) {
+  require year >= 1, 1 <= month <= 12
+
+  spec next = if month == 12 { days_before(year + 1, 1) } else { days_before(year, month + 1) }
+
+  claim next == days_before(year, month) + days_in_month(year, month)
+}

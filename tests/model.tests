@@ -54,6 +54,20 @@ pub fn Plain.plus_months(self, months: Int) -> Plain {
   Plain { ..self, year, month, day: min(@day, month_length(year, month)) }
 }
 
+// Walks a day at a time. The year may come out of range.
+pub fn Plain.plus(self, micros: Int) -> Plain {
+  var t = Plain { ..self, micros: @micros + micros }
+  while t.micros < 0 {
+    t = Plain { ..t.previous_day(), micros: t.micros + micros_per_day }
+  }
+
+  while t.micros >= micros_per_day {
+    t = Plain { ..t.next_day(), micros: t.micros - micros_per_day }
+  }
+
+  t
+}
+
 pub fn Plain.start_of(self, unit: Unit) -> Plain {
   match unit {
     :year => Plain { ..self, month: 1, day: 1, micros: 0 }

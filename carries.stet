@@ -1,0 +1,99 @@
+// Adds or subtracts all of a word's fields in one machine operation.
+//
+// A field's bits can hold more values than it uses: six bits hold 64, and a minute has 60 seconds.
+// Its *bias* is the difference. With that added, the field overflows its bits exactly when it
+// should carry, so the processor's own carry ripples from the microsecond up to the year. A field
+// that carried has wrapped to the right value, and the others have their bias taken off again.
+// It's how BCD is added, except that the day's bias depends on the month.
+import ./layout {
+  Word, day_shift, hour_shift, minute_shift, month_shift, quarter_shift, second_shift,
+}
+
+// A step of under 28 days can't carry or borrow a month twice, even across February.
+pub const max_step_days = 27
+
+// The quarter uses all four of its values, so it has no bias.
+const fixed_biases = ((1 << 20) - 1_000_000)
+  + ((64 - 60) << second_shift)
+  + ((64 - 60) << minute_shift)
+  + ((32 - 24) << hour_shift)
+  + ((4 - 3) << month_shift)
+
+type MonthLength = Int where 28 <= it <= 31
+
+inline fn biases(month_length: MonthLength) -> Word {
+  fixed_biases + ((32 - month_length) << day_shift)
+}
+
+// `step` has days, hours and so on in a word's fields. `month_length` is that of the word's month.
+// The caller has to check the result's year.
+pub inline fn add(word: Word, step: Word, month_length: MonthLength) -> Word {
+  proved require can_ripple(word, step), layout.day(word) <= month_length
+
+  claim is_sum(word, step, result, month_length) by bits
+  claim layout.day(result) <= month_length by bits
+
+  bias = biases(month_length)
+  biased = word + bias
+  sum = biased + step
+  sum - (bias & ~fields_that_carried(biased ^ step ^ sum))
+}
+
+// A field that borrows wraps to the top of its bits, which is too high by its bias. Days are
+// borrowed from the month before the word's, so `month_length` is that one's.
+pub inline fn subtract(word: Word, step: Word, month_length: MonthLength) -> Word {
+  proved require can_ripple(word, step)
+
+  claim is_sum(result, step, word, month_length) by bits
+
+  difference = word - step
+  difference - (biases(month_length) & fields_that_carried(word ^ step ^ difference))
+}
+
+// Given the bits that a carry or a borrow came into, returns a mask of the fields that one left.
+// A field's mask is the bit just above it minus its own lowest bit, and fields of one width share
+// a shift.
+inline fn fields_that_carried(carries: Int) -> Int {
+  above_20 = carries & (1 << second_shift)
+  above_6 = carries & ((1 << minute_shift) | (1 << hour_shift))
+  above_5 = carries & ((1 << day_shift) | (1 << month_shift))
+  above_2 = carries & (1 << quarter_shift)
+  lowest = (above_20 >> 20) | (above_6 >> 6) | (above_5 >> 5) | (above_2 >> 2)
+  (above_20 | above_6 | above_5 | above_2) - lowest
+}
+
+spec fn can_ripple(word: Word, step: Word) -> Bool {
+  layout.has_valid_year(word)
+    and layout.month_in_quarter(word) < 3
+    and layout.has_valid_time(word)
+    and layout.has_valid_time(step)
+    and step >> day_shift <= max_step_days
+}
+
+// Whether `a + step` is `b`, when it's added a column at a time as at school.
+spec fn is_sum(a: Word, step: Word, b: Word, month_length: Int) -> Bool {
+  micros = layout.microsecond(a) + layout.microsecond(step)
+  seconds = layout.second(a) + layout.second(step) + Int(micros >= 1_000_000)
+  minutes = layout.minute(a) + layout.minute(step) + Int(seconds >= 60)
+  hours = layout.hour(a) + layout.hour(step) + Int(minutes >= 60)
+  days = layout.day(a) - 1 + (step >> day_shift) + Int(hours >= 24)
+  is_new_month = layout.month(b) != layout.month(a)
+  months = layout.month(a) - 1 + Int(is_new_month)
+
+  layout.has_valid_time(a)
+    and layout.month_in_quarter(a) < 3
+    and layout.month_in_quarter(b) < 3
+    and layout.microsecond(b) == kept(micros, 1_000_000)
+    and layout.second(b) == kept(seconds, 60)
+    and layout.minute(b) == kept(minutes, 60)
+    and layout.hour(b) == kept(hours, 24)
+    and layout.day(b) - 1 == (if is_new_month { days - month_length } else { days })
+    and (not is_new_month or layout.day(a) <= month_length)
+    and layout.month(b) - 1 == kept(months, 12)
+    and layout.year(b) == layout.year(a) + Int(months >= 12)
+}
+
+// What stays in a column once it has carried.
+spec fn kept(total: Int, base: Int) -> Int {
+  if total >= base { total - base } else { total }
+}

@@ -1,0 +1,63 @@
+// Arithmetic in exact lengths of time. Every day has 24 hours.
+
+part of dateword
+
+// The time that's `duration` later, or earlier if that's negative.
+pub inline fn DateTime.plus(self, duration: Duration) -> DateTime fails Problem {
+  claim succeeds == is_in_range(elapsed(self) + duration.micros())
+  claim if succeeds { elapsed(result) == elapsed(self) + duration.micros() }
+  claim never allocates
+
+  micros = duration.micros()
+  whole_days = micros.abs() / micros_per_day
+  time = pack_micros(micros.abs() % micros_per_day)
+  if whole_days <= carries.max_step_days {
+    return @ripple(time + (whole_days << layout.day_shift), micros < 0)
+  }
+
+  @plus_days(if micros < 0 { -whole_days } else { whole_days }).ripple(time, micros < 0)
+}
+
+pub inline fn DateTime.minus(self, duration: Duration) -> DateTime fails Problem {
+  @plus(-duration)
+}
+
+// The same time of day, `count` days later, or earlier if that's negative.
+pub inline fn DateTime.plus_days(self, count: Int) -> DateTime fails Problem {
+  claim succeeds == is_in_range(elapsed(self) + count * 86_400_000_000)
+  claim if succeeds { elapsed(result) == elapsed(self) + count * 86_400_000_000 }
+  claim never allocates
+
+  number = @day_number()
+  if count < -number or count > calendar.last_day_number - number { fail :year_out_of_range }
+  @on_day(number + count)
+}
+
+inline fn DateTime.ripple(self, step: Word, is_backward: Bool) -> DateTime fails Problem {
+  proved require layout.has_valid_time(step), step >> layout.day_shift <= carries.max_step_days
+
+  spec target = elapsed(self) + if is_backward { -step_micros(step) } else { step_micros(step) }
+
+  claim succeeds == is_in_range(target)
+  claim if succeeds { elapsed(result) == target }
+
+  (year, month) = (@year(), @month())
+  word = if is_backward {
+    // Every December has the same length, so the year needn't change with it.
+    carries.subtract(@word, step, days_in_month(year, if month == 1 { 12 } else { month - 1 }))
+  } else {
+    carries.add(@word, step, days_in_month(year, month))
+  }
+
+  if not layout.has_valid_year(word) { fail :year_out_of_range }
+
+  spec earlier = if is_backward { word } else { @word }
+  proof calendar.months_follow_on(layout.year(earlier), layout.month(earlier))
+  DateTime { word }
+}
+
+spec fn step_micros(step: Word) -> Int {
+  hours = (step >> layout.day_shift) * 24 + layout.hour(step)
+  ((hours * 60 + layout.minute(step)) * 60 + layout.second(step)) * 1_000_000
+    + layout.microsecond(step)
+}
