@@ -1,0 +1,44 @@
+import dateword { DateTime, Group, Groups, Unit, count_by }
+import random
+import ./model { Plain, Sample }
+
+test "times in any order are counted by period, earliest first" {
+  times =
+    ["2027-01-04", "2026-12-28", "2027-01-03T23:59:59.999999"].map(text => DateTime.parse(text))
+  expect count_by(times, :week) == [
+    Group { start: DateTime(2026, 12, 28), total: 2 },
+    Group { start: DateTime(2027, 1, 4), total: 1 },
+  ]
+
+  expect count_by(times, :quarter) == [
+    Group { start: DateTime(2026, 10, 1), total: 1 },
+    Group { start: DateTime(2027, 1, 1), total: 2 },
+  ]
+}
+
+test "no times make no groups" { expect count_by([], each(Unit.all)).is_empty() }
+
+test "a total can be of any type, and each period has its own" {
+  var names = Groups.new(:month, Text(">"))
+  names.total(DateTime(9999, 12, 31)).add("c")
+  names.total(DateTime(1, 1, 1)).add("a")
+  names.total(DateTime(1, 1, 31)).add("b")
+  expect names.in_order().map(group => group.total) == [">ab", ">c"]
+}
+
+fn plain_counts(times: [DateTime], unit: Unit) -> List<Group<Int>> {
+  starts = times.map(t => Plain.of(t).start_of(unit).packed()).sorted()
+  starts.chunks_by(start => start).map(run => Group { start: run[0], total: run.size })
+}
+
+test "counting agrees with sorting the starts" (samples: List<Sample>, unit: Unit) {
+  times = samples.map(sample => sample.packed())
+  expect count_by(times + times, unit) == plain_counts(times + times, unit)
+}
+
+test "counts stay right while the cache grows, however far the times are spread" {
+  (unit, days) = (each(Unit.all), each(2, 1000, 3_000_000))
+  var rng = random.new(1)
+  times = List.filled_by(3000, _ => DateTime(1, 1, 1).plus(rng.below(days * 86_400) * 1s))
+  expect count_by(times, unit) == plain_counts(times, unit)
+}
