@@ -9,6 +9,7 @@ part differences, durations, groups, months, periods, text
 
 import ./calendar { DayNumber, days_in_month, max_year, min_year }
 import ./carries
+import ./day_index { DayIndex }
 import ./layout { Word }
 
 // A time from 0001-01-01T00:00:00 to 9999-12-31T23:59:59.999999. It takes eight bytes, and can be

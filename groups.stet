@@ -14,36 +14,21 @@ pub data Group<Total> { start: DateTime, total: Total }
 //
 // Memory grows with the number of periods, and not with the number of values.
 //
-// A time's high bits are its key, and the key's low bits pick a slot in `cache`. Nearby periods
-// never share a slot, so most values take a shift, a mask and a comparison, with no hashing. A
-// week's key is the day, so its Monday is only worked out on a miss. `positions` answers the
-// misses.
+// A day or anything longer is found in `by_day`, with no hashing. Each of a week's days has a slot
+// there, so its Monday is only worked out once for each. A table of hours, minutes or seconds could
+// be huge and nearly empty, so those go in `within_days`.
 pub type Groups<Total: Owned + Copy> {
   unit: Unit,
-  shift: Shift,
   empty: Total,
-  groups: List<Group<Total>>,
-  positions: Map<DateTime, Size>,
-  cache: List<Slot>,
-  misses: Size,  // Since the cache last grew.
-} where cache.size.is_power_of_two()
-  claim every slot in @cache { slot.key == no_key or slot.position < @groups.size }
-  claim every _, position in @positions { position < @groups.size }
-
-data Slot { key: Int, position: Size }
-
-const no_key = -1
-const vacant = Slot { key: no_key, position: 0 }
-
-// The largest cache takes 4 MiB, and spans 512 years of days or 16 years of hours. Past that a
-// lookup is slower, but still right.
-const min_cache_size = 1 << 6
-const max_cache_size = 1 << 18
+  groups: List<Group<Total>> = [],
+  by_day: DayIndex,
+  within_days: Map<DateTime, Size> = Map(),
+}
+  claim every _, position in @within_days { position < @groups.size }
 
 // Each period's total starts as a copy of `empty`.
 pub fn Groups.new(unit: Unit, take empty: Total) -> Groups<Total> {
-  cache = List.filled(min_cache_size, vacant)
-  Groups { unit, shift: shift_of(unit), empty, groups: [], positions: Map(), cache, misses: 0 }
+  Groups { unit, empty, by_day: DayIndex(max(shift_of(unit), layout.day_shift)) }
 }
 
 // The total for the period that `time` is in, to change in place. A new period is added.
@@ -74,33 +59,30 @@ pub fn count_by(times: [DateTime], unit: Unit) -> List<Group<Int>> {
 inline fn Groups.position(edit self, time: DateTime) -> Size {
   claim result < @groups.size, @at_most_added_to(old self)
 
-  key = time.word >> @shift
-  slot = @cache[key & (@cache.size - 1)]
-  position = if slot.key == key { slot.position } else { @look_up(time) }
+  known = @by_day.get(time.word)
+  if known < @groups.size { return known }
+  position = @find_or_add(time)
 
   // This is proved, and spelled out so that the index in `total` is known to be safe in any caller.
   if position >= @groups.size { never }
   position
 }
 
-fn Groups.look_up(edit self, time: DateTime) -> Size {
+fn Groups.find_or_add(edit self, time: DateTime) -> Size {
   claim result < @groups.size, @at_most_added_to(old self)
 
-  hint.no_inline()
+  hint.no_inline()  // This keeps the caller's loop small.
   start = time.truncate(@unit)
-  position = @positions.get_or_insert(start, @groups.size)
-  if position == @groups.size { @groups.push(Group { start, total: @empty }) }
-
-  // Waiting for a miss per slot makes the misses pay for refilling the larger cache.
-  if @misses < @cache.size {
-    @misses += 1
-  } else if @cache.size < max_cache_size {
-    @cache = List.filled(2 * @cache.size, vacant)
-    @misses = 0
+  var position = @groups.size
+  if shift_of(@unit) < layout.day_shift {
+    position = @within_days.get_or_insert(start, position)
+  } else {
+    known = @by_day.get(start.word)
+    if known < @groups.size { position = known } else { @by_day.put(start.word, position) }
+    @by_day.put(time.word, position)
   }
 
-  key = time.word >> @shift
-  @cache[key & (@cache.size - 1)] = Slot { key, position }
+  if position == @groups.size { @groups.push(Group { start, total: @empty }) }
   position
 }
 

@@ -82,7 +82,7 @@ fn main() {
   times.sort_by_int(t => t.word())
   time_counting("sorted", times, [:day, :week, :quarter])
 
-  // The worst case: there are too many days for the cache, and nearly every one is a group.
+  // The worst case: there are 3.65 million days, and nearly every one is a group.
   time_counting("all years", random_times(DateTime(1, 1, 1), DateTime(9999, 12, 31)), [
     :day,
     :week,

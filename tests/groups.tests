@@ -36,9 +36,15 @@ test "counting agrees with sorting the starts" (samples: List<Sample>, unit: Uni
   expect count_by(times + times, unit) == plain_counts(times + times, unit)
 }
 
-test "counts stay right while the cache grows, however far the times are spread" {
+test "counts are right however far the times are spread" {
   (unit, days) = (each(Unit.all), each(2, 1000, 3_000_000))
   var rng = random.new(1)
   times = List.filled_by(3000, _ => DateTime(1, 1, 1).plus(rng.below(days * 86_400) * 1s))
   expect count_by(times, unit) == plain_counts(times, unit)
+}
+
+test "a week that spans two years is one group, whichever day comes first" {
+  times = [DateTime(2026, 12, 28), DateTime(2026, 12, 31), DateTime(2027, 1, 3)]
+  first = times[each(0..3)]
+  expect count_by([first] + times, :week) == [Group { start: times[0], total: 4 }]
 }
