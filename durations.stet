@@ -19,6 +19,10 @@ pub inline fn DateTime.plus(self, duration: Duration) -> DateTime fails Problem 
 }
 
 pub inline fn DateTime.minus(self, duration: Duration) -> DateTime fails Problem {
+  claim succeeds == is_in_range(elapsed(self) - duration.micros())
+  claim if succeeds { elapsed(result) == elapsed(self) - duration.micros() }
+  claim never allocates
+
   @plus(-duration)
 }
 

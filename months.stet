@@ -8,13 +8,7 @@ pub inline fn DateTime.plus_months(self, months: Int) -> DateTime fails Problem 
   spec target = @year() * 12 + @month() - 1 + months
 
   claim succeeds == (1 <= target / 12 <= 9999)
-  claim if succeeds {
-    result.year() == target / 12
-      and result.month() == target % 12 + 1
-      and result.day() == min(@day(), last_day(result.year(), result.month()))
-      and since_midnight(result) == since_midnight(self)
-  }
-
+  claim if succeeds { is_moved_to(result, self, target / 12, target % 12 + 1) }
   claim never allocates
 
   number = @period_number(:month)
@@ -48,4 +42,10 @@ pub fn DateTime.months_since(self, start: DateTime) -> Int {
   landing = (min(start.day(), days_in_month(@year(), @month())), layout.time_bits(start.word))
   here = (@day(), layout.time_bits(@word))
   months - Int(months > 0 and landing > here) + Int(months < 0 and landing < here)
+}
+
+// Whether `moved` is in the given month, with `t`'s time and as much of its day as the month has.
+spec fn is_moved_to(moved: DateTime, t: DateTime, year: Int, month: Int) -> Bool {
+  (moved.year(), moved.month(), moved.day()) == (year, month, min(t.day(), last_day(year, month)))
+    and since_midnight(moved) == since_midnight(t)
 }
