@@ -13,3 +13,12 @@
 5. Adding a duration moves a time by exactly that much, and the difference gives it back.
 6. What's printed reads back as the same time.
 7. Grouping puts each timestamp in just one group, that of its own period, and allocates nothing per value.
+
+## Other rules
+- A time prints with six decimal places if it has a fraction, and with none otherwise.
+- Parsing also accepts `t` for the T, a comma for the point, and zeros past the sixth place. It accepts no surrounding space.
+- `24:00` and a leap second's `:60` are impossible times.
+- A month's last day isn't sticky: February 28 plus one month is March 28.
+- `months_since` is the most months that `plus_months` can go from the start toward the time without passing it, so January 31 to February 28 is one month.
+- A period with no values has no group. `Groups.total` adds its period even if the total is only read.
+- The layout of the word never changes, since users store it.

@@ -1,2 +1,80 @@
 # dateword
-A date and time packed as calendar fields in one integer, as a Stet package. SPEC.md says what it's for.
+A date and time packed as calendar fields in one integer, as a Stet package. Integer order is time order, and the start of an hour, a month or a quarter is one mask away, so sorting, truncating and grouping need no conversion from a count of seconds. It covers the years 1 to 9999 to the microsecond, with no time zones or leap seconds.
+
+Add it with `stet add PATH/TO/dateword local/dateword`, and then:
+
+```stet
+import local/dateword { DateTime, Groups }
+
+fn main() {
+  placed = DateTime.parse("2024-01-31 23:45")
+  Console.print("{placed.plus(30m)}")                    // 2024-02-01T00:15:00
+  Console.print("{placed.plus_months(1)}")               // 2024-02-29T23:45:00
+  Console.print("{placed.truncate(:quarter)}")           // 2024-01-01T00:00:00
+  Console.print("{DateTime(2024, 2, 1).since(placed)}")  // 900s
+
+  var sales = Groups.new(:week, 0)
+  sales.total(placed) += 40
+  sales.total(DateTime(2024, 2, 4)) += 25
+  for week in sales.in_order() {
+    Console.print("{week.start.date_text()} {week.total}")  // 2024-01-29 65
+  }
+}
+```
+
+demo/main.stet is a longer example, which also handles bad input. Build and run it with `stet build demo/main.stet -o tmp/demo && tmp/demo`.
+
+## Calls
+| Call | What it gives |
+|-|-|
+| `DateTime(year, month, day, …)` | A time. The hour, minute, second and microsecond default to 0. |
+| `DateTime.parse(text)` | Reads `2024-02-29`, with an optional `T13:45`, `T13:45:59` or `T13:45:59.25`. A space can replace the T. |
+| `"{t}"`, `date_text()`, `ascii()` | ISO 8601 text, just the date, or all 26 characters in an array. JSON uses the first. |
+| `word()`, `DateTime.from_word(n)` | The integer, and back. `times.sort_by_int(t => t.word())` is a fast sort. |
+| `moment()`, `DateTime.from_moment(m)` | Unix time, and back, taking the fields as UTC. |
+| `year()` to `microsecond()`, `quarter()`, `weekday()` | A field. Monday is 1. |
+| `truncate(unit)` | The start of the `:year`, `:quarter`, `:month`, `:week`, `:day`, `:hour`, `:minute` or `:second`. Weeks start on Monday. |
+| `plus(duration)`, `minus(duration)`, `plus_days(n)` | A time that's exactly that far away. |
+| `plus_months(n)`, `plus_years(n)` | The same day in another month, or that month's last day if it's shorter. |
+| `since(start)` | The exact difference, as a Duration. |
+| `months_since(start)` | The whole months that have passed. |
+| `periods_since(start, unit)` | How many periods later a time's is. From 23:59 to 00:01 is one day. |
+| `count_by(times, unit)` | The number of times in each period, earliest first. |
+| `Groups.new(unit, empty)`, `total(time)`, `in_order()` | A total of your own for each period. The times can come in any order. |
+
+A call that can't give a real time fails with a `Problem`: `:impossible_date`, `:impossible_time`, `:year_out_of_range`, `:malformed` (which includes a time zone) or `:too_precise` (finer than a microsecond).
+
+## The word
+    bits   59-46   45-44     43-42              41-37   36-32   31-26    25-20    19-0
+    field  year    quarter   month in quarter   day     hour    minute   second   microsecond
+
+All but the year count from 0. A duration of under 28 days is added in one addition, with the fields biased so that the carries ripple (carries.stet). A longer one moves its whole days by a day number first.
+
+## Speed
+These are for ten million times in random order over ten years, on one core of a shared Xeon, where runs vary by a factor of two. To measure your own, run `stet build bench/main.stet -o tmp/bench && tmp/bench`.
+
+| Job | Time |
+|-|-:|
+| Count by day, week or quarter | 45 ms |
+| Count by hour | 350 ms |
+| Truncate to a quarter, or a week | 15 ms, 100 ms |
+| Add 90 minutes, a month, or 1000 hours | 80 ms, 60 ms, 300 ms |
+| Parse, or print | 160 ms, 200 ms |
+
+Grouping allocates for a new period, or a new day of a week, and not for a value. The worst case, with the times spread over all 9,999 years, takes about 1.5 s by day, for 3.4 million groups.
+
+## What's proved
+- Every `DateTime` is a date and time that exists. `DateTime(…)` accepts exactly those and keeps their fields, and `from_word` accepts exactly their words.
+- Integer order is time order, and `<` agrees with it.
+- `plus`, `minus` and `plus_days` move a time by exactly the amount given, and `since` is the exact difference.
+- `plus_months` and `plus_years` keep the day and the time, or land on the last day of a shorter month.
+- Those five additions fail exactly when the result is outside the years 1 to 9999.
+- `truncate` gives the start of the period, for every unit.
+- `moment` is Unix time, and `from_moment` undoes it, failing only outside those years.
+- Nothing in the package panics, short of running out of memory. For `Groups`, that's proved with Int totals.
+- Making, parsing, truncating, adding, differences and `ascii` never allocate.
+
+## What's only tested
+- Parsing and printing: that they undo each other, and agree with a plain parser.
+- Grouping: the totals and their order, against a plain calendar and on ten million values, and that more values in the same periods take no more memory.
+- The answers of `weekday`, `months_since` and `periods_since`, and which `Problem` a failure has.
