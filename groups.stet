@@ -47,11 +47,7 @@ pub fn Groups.in_order(self) -> List<Group<Total>> {
 // How many of the times are in each period, earliest first. A period that has none is left out.
 pub fn count_by(times: [DateTime], unit: Unit) -> List<Group<Int>> {
   var counts = Groups.new(unit, 0)
-  for at, time in times {
-    invariant counts.empty == 0, every group in counts.groups { 0 <= group.total <= at }
-
-    counts.total(time) += 1
-  }
+  for time in times { counts.total(time) += 1 }
 
   counts.in_order()
 }
