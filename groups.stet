@@ -2,8 +2,6 @@
 
 part of dateword
 
-import hint
-
 pub data Group<Total> { start: DateTime, total: Total }
 
 // Keeps one total for each period that it has seen. A total can be a count, a sum or a record.
@@ -67,7 +65,6 @@ inline fn Groups.position(edit self, time: DateTime) -> Size {
 fn Groups.find_or_add(edit self, time: DateTime) -> Size {
   claim result < @groups.size, @at_most_added_to(old self)
 
-  hint.no_inline()  // This keeps the caller's loop small.
   start = time.truncate(@unit)
   var position = @groups.size
   if shift_of(@unit) < layout.day_shift {

@@ -5,8 +5,6 @@
 
 part of dateword
 
-import arrays
-
 const date_size = 10
 const minutes_size = 16
 const seconds_size = 19
@@ -70,7 +68,11 @@ const fraction_shape = shape_of("00000000")
 
 fn shape_of(example: [u8]) -> Shape {
   zeros = example.load_le64_padded()
-  headroom = arrays.map(zeros.le_bytes(), byte => if byte == '0' { u8(0x7f - 9) } else { 0x7f })
+  var headroom = zeros.le_bytes()
+  for edit byte in headroom {
+    byte = if byte == '0' { 0x7f - 9 } else { 0x7f }
+  }
+
   Shape { zeros, headroom: headroom.load_le64(0) }
 }
 
@@ -109,10 +111,18 @@ pub inline fn DateTime.ascii(self) -> [Ascii; 26] {
   out
 }
 
-const blank_text: [Ascii; 26] = arrays.filled_by(i => Ascii("0000-00-00T00:00:00.000000"[i]))
+const blank_text: [Ascii; 26] = [
+  '0', '0', '0', '0', '-', '0', '0', '-', '0', '0', 'T', '0', '0', ':', '0', '0', ':', '0', '0',
+  '.', '0', '0', '0', '0', '0', '0',
+]
 
-const pair_texts: [[Ascii; 2]; 100] =
-  arrays.filled_by(n => [Ascii('0' + n / 10), Ascii('0' + n % 10)])
+const pair_texts = all_pair_texts()
+
+fn all_pair_texts() -> [[Ascii; 2]; 100] {
+  var texts = [[Ascii('0'); 2]; 100]
+  for n in 0..100 { texts[n] = [Ascii('0' + n / 10), Ascii('0' + n % 10)] }
+  texts
+}
 
 inline fn put_pair(edit out: [Ascii; 26], at: Size, number: Int) {
   require at + 2 <= full_size, 0 <= number < 100
