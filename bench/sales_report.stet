@@ -1,0 +1,146 @@
+// A sales report over ten million orders placed across ten years, written as any caller would.
+// It's run five times on a shuffled log, and five times on one that's nearly in time order.
+//
+// Checksums go to standard output, so that two builds can be compared, and each part's best time
+// goes to standard error. An argument sets another number of orders.
+import dateword { DateTime, Groups, Unit, count_by }
+import random
+
+const repeats = 5
+const units = [Unit.day, :week, :quarter, :month, :hour]
+
+data Sales { orders: Int = 0, cents: Int = 0 }
+
+// Each line is one timestamp, in whole seconds or with three or six decimal places.
+fn make_log(size: Size, is_shuffled: Bool) -> Text {
+  var rng = random.new(1), log = ""
+  first = DateTime(2017, 1, 1)
+  span = DateTime(2027, 1, 1).since(first).micros()
+  for n in 0..size {
+    // A log's lines are written up to two minutes late.
+    micros = if is_shuffled { rng.below(span) } else { span / size * n + rng.below(120_000_000) }
+    log.add(first.plus(micros * 1us).ascii().as_str()[..[19, 23, 26][rng.below(3)]])
+    log.push('\n')
+  }
+
+  log
+}
+
+fn parse_log(log: Str) -> List<DateTime> {
+  var times = List<DateTime>()
+  for line in log.split('\n') {
+    if not line.is_empty() { times.push(DateTime.parse(line)) }
+  }
+
+  times
+}
+
+fn mixed(checksum: Int, n: Int) -> Int { checksum.rotate_left(1) ^ n }
+
+fn count_orders(times: [DateTime], unit: Unit) -> Int {
+  var checksum = 0
+  for group in count_by(times, unit) {
+    checksum = mixed(checksum, group.start.word() + group.total)
+  }
+
+  checksum
+}
+
+fn total_sales(times: [DateTime], cents: [u32], unit: Unit) -> Int {
+  var groups = Groups.new(unit, Sales {})
+  for at, time in times {
+    edit sales = groups.total(time)
+    sales.orders += 1
+    sales.cents += cents[at]
+  }
+
+  var checksum = 0
+  for group in groups.in_order() {
+    checksum = mixed(mixed(checksum, group.start.word() + group.total.orders), group.total.cents)
+  }
+
+  checksum
+}
+
+fn work_out_dates(times: [DateTime]) -> Int {
+  first = times.min() else return 0
+  var checksum = 0
+  for time in times {
+    checksum = mixed(checksum, time.truncate(:week).word())
+    checksum = mixed(checksum, time.plus(90m).word())
+    checksum = mixed(checksum, time.plus_days(30).word())
+    checksum = mixed(checksum, time.plus_months(1).word())
+    checksum = mixed(checksum, time.since(first).micros())
+  }
+
+  checksum
+}
+
+fn sort_times(edit times: [DateTime]) -> Int {
+  times.sort_by_int(time => time.word())
+  times.get(times.size / 2)?.word() else 0
+}
+
+// The text is summed a buffer at a time, in place of being written to a file.
+fn print_times(times: [DateTime]) -> Int {
+  var buffer = "", checksum = 0
+  for batch in times.chunks(2000) {
+    buffer.clear()
+    for time in batch { buffer.add("{time}\n") }
+    for at in 0..buffer.size - 7 by 8 {
+      checksum = mixed(checksum, Int.wrap(buffer.bytes.load_le64(at)))
+    }
+  }
+
+  checksum
+}
+
+// The best time and the checksum of each part of the report.
+type Parts { results: Map<Text, (Duration, Int)> = Map() }
+
+fn Parts.time<E>(edit self, name: Str, work: fn() -> Int fails E) fails E {
+  start = Clock.monotonic()
+  checksum = work()
+  took = Clock.monotonic() - start
+  edit result = @results.get_or_insert(name, (took, checksum))
+  result = (min(result.0, took), checksum)
+}
+
+fn report(log: Str, cents: [u32], edit parts: Parts) {
+  var times = List<DateTime>()
+  parts.time("parse", () => {
+    times = parse_log(log)
+    times.size
+  })
+
+  for unit in units {
+    parts.time("count by {unit}", () => count_orders(times, unit))
+    parts.time("total by {unit}", () => total_sales(times, cents, unit))
+  }
+
+  parts.time("five dates", () => work_out_dates(times))
+  parts.time("sort", () => sort_times(edit times))
+  parts.time("print", () => print_times(times))
+}
+
+fn ms(duration: Duration) -> Text { "{(duration.float_seconds() * 1000.0).to_fixed(1)} ms" }
+
+fn main() {
+  size = Size.of(Env.args().first()?.to_int() else 10_000_000) else panic("not a number of orders")
+  var rng = random.new(2)
+  cents = List.filled_by(size, _ => u32(rng.below(50_000)))
+
+  for (order, is_shuffled) in [("shuffled", true), ("logged", false)] {
+    log = make_log(size, is_shuffled)
+    var parts = Parts {}, all = 0s
+    for _ in 0..repeats { report(log, cents, edit parts) }
+
+    for name, (took, checksum) in parts.results {
+      Console.print("{order} {name}: {checksum}")
+      _ = Stderr.write("{order} {name}: {ms(took)}\n")
+      all += took
+    }
+
+    _ = Stderr.write("{order}, one whole report: {ms(all)}\n")
+  }
+}
