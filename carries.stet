@@ -22,7 +22,7 @@ const fixed_biases = ((1 << 20) - 1_000_000)
 type MonthLength = Int where 28 <= it <= 31
 
 inline fn biases(month_length: MonthLength) -> Word {
-  fixed_biases + ((32 - month_length) << day_shift)
+  fixed_biases + (32 << day_shift) - (month_length << day_shift)
 }
 
 // `step` has days, hours and so on in a word's fields. `month_length` is that of the word's month.

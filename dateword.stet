@@ -7,6 +7,7 @@ must not panic
 
 part differences, durations, groups, months, periods, text
 
+import ./almanac
 import ./calendar { DayNumber, days_in_month, max_year, min_year }
 import ./carries
 import ./day_index { DayIndex }
@@ -14,8 +15,8 @@ import ./layout { Word }
 
 // A time from 0001-01-01T00:00:00 to 9999-12-31T23:59:59.999999. It takes eight bytes, and can be
 // compared, sorted and used as a key.
-pub type DateTime { word: Word }
-  claim layout.has_valid_year(@word), layout.has_valid_day(@word), layout.has_valid_time(@word)
+pub type DateTime { word: layout.InRange }
+  claim layout.has_valid_day(@word), layout.has_valid_time(@word)
 
 DateTime is Ordered
 

@@ -10,10 +10,10 @@ const unix_epoch = 719_162 * micros_per_day
 
 // The exact time from `start` to this one, which is negative if this one is earlier.
 pub inline fn DateTime.since(self, start: DateTime) -> Duration {
-  claim result.micros() == elapsed(self) - elapsed(start)
+  tested claim result.micros() == elapsed(self) - elapsed(start)
   claim never allocates
 
-  (@micros() - start.micros()) * 1us
+  Duration.checked_from_micros(@micros() - start.micros()) else never
 }
 
 // How many periods later this time's is than `start`'s. So from 23:59 to 00:01 is one day. It
@@ -41,28 +41,31 @@ inline fn DateTime.minute_number(self) -> Int { (@day_number() * 24 + @hour()) *
 
 // The microseconds since 0001-01-01T00:00:00.
 inline fn DateTime.micros(self) -> Int {
-  claim result == elapsed(self)
+  tested claim result == elapsed(self)
 
-  @period_number(:second) * micros_per_second + @microsecond()
+  // The clock's bits count a minute as 64 seconds and an hour as 64 minutes, so the extra comes
+  // off.
+  clock = layout.time_bits(@word) >> layout.second_shift
+  seconds = clock - 4 * (clock >> 6) - 240 * (clock >> 12)
+  @day_number() * micros_per_day + seconds * micros_per_second + @microsecond()
 }
 
 // The Moment at which a clock in UTC shows this time. Its `micros()` and `seconds()` are Unix time.
 pub inline fn DateTime.moment(self) -> Moment {
-  claim result.micros() == elapsed(self) - 62_135_596_800_000_000
+  tested claim result.micros() == elapsed(self) - 62_135_596_800_000_000
 
   Moment.epoch() + (@micros() - unix_epoch) * 1us
 }
 
 // What a clock in UTC shows at a Moment, such as `Clock.now()` or `Moment.from_seconds(n)`.
 pub inline fn DateTime.from_moment(moment: Moment) -> DateTime fails Problem {
-  claim succeeds == is_in_range(moment.micros() + 62_135_596_800_000_000)
-  claim if succeeds { result.moment() == moment }
+  tested claim succeeds == is_in_range(moment.micros() + 62_135_596_800_000_000)
+  tested claim if succeeds { result.moment() == moment }
   claim never allocates
 
   micros = moment.micros() + unix_epoch
   number = DayNumber.of(micros.floor_div(micros_per_day)) else fail :year_out_of_range
-  (year, month, day) = calendar.date_of(number)
-  DateTime { word: layout.pack_date(year, month, day) + pack_micros(micros % micros_per_day) }
+  DateTime { word: almanac.date_of(number) + pack_micros(micros % micros_per_day) }
 }
 
 // The bits below the day, for a count of microseconds since midnight.

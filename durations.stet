@@ -4,8 +4,8 @@ part of dateword
 
 // The time that's `duration` later, or earlier if that's negative.
 pub inline fn DateTime.plus(self, duration: Duration) -> DateTime fails Problem {
-  claim succeeds == is_in_range(elapsed(self) + duration.micros())
-  claim if succeeds { elapsed(result) == elapsed(self) + duration.micros() }
+  tested claim succeeds == is_in_range(elapsed(self) + duration.micros())
+  tested claim if succeeds { elapsed(result) == elapsed(self) + duration.micros() }
   claim never allocates
 
   micros = duration.micros()
@@ -15,12 +15,13 @@ pub inline fn DateTime.plus(self, duration: Duration) -> DateTime fails Problem 
     return @ripple(time + (whole_days << layout.day_shift), micros < 0)
   }
 
-  @plus_days(if micros < 0 { -whole_days } else { whole_days }).ripple(time, micros < 0)
+  moved = @plus_days(if micros < 0 { -whole_days } else { whole_days })
+  if time == 0 { moved } else { moved.ripple(time, micros < 0) }
 }
 
 pub inline fn DateTime.minus(self, duration: Duration) -> DateTime fails Problem {
-  claim succeeds == is_in_range(elapsed(self) - duration.micros())
-  claim if succeeds { elapsed(result) == elapsed(self) - duration.micros() }
+  tested claim succeeds == is_in_range(elapsed(self) - duration.micros())
+  tested claim if succeeds { elapsed(result) == elapsed(self) - duration.micros() }
   claim never allocates
 
   @plus(-duration)
@@ -28,9 +29,15 @@ pub inline fn DateTime.minus(self, duration: Duration) -> DateTime fails Problem
 
 // The same time of day, `count` days later, or earlier if that's negative.
 pub inline fn DateTime.plus_days(self, count: Int) -> DateTime fails Problem {
-  claim succeeds == is_in_range(elapsed(self) + count * 86_400_000_000)
-  claim if succeeds { elapsed(result) == elapsed(self) + count * 86_400_000_000 }
+  tested claim succeeds == is_in_range(elapsed(self) + count * 86_400_000_000)
+  tested claim if succeeds { elapsed(result) == elapsed(self) + count * 86_400_000_000 }
   claim never allocates
+
+  if 0 <= count <= almanac.max_days_later {
+    word = almanac.days_later(@word, count) + layout.time_bits(@word)
+    if not layout.has_valid_year(word) { fail :year_out_of_range }
+    return DateTime { word }
+  }
 
   number = @day_number()
   if count < -number or count > calendar.last_day_number - number { fail :year_out_of_range }
@@ -42,15 +49,13 @@ inline fn DateTime.ripple(self, step: Word, is_backward: Bool) -> DateTime fails
 
   spec target = elapsed(self) + if is_backward { -step_micros(step) } else { step_micros(step) }
 
-  claim succeeds == is_in_range(target)
-  claim if succeeds { elapsed(result) == target }
+  tested claim succeeds == is_in_range(target)
+  tested claim if succeeds { elapsed(result) == target }
 
-  (year, month) = (@year(), @month())
   word = if is_backward {
-    // Every December has the same length, so the year needn't change with it.
-    carries.subtract(@word, step, days_in_month(year, if month == 1 { 12 } else { month - 1 }))
+    carries.subtract(@word, step, almanac.previous_month_length(@word))
   } else {
-    carries.add(@word, step, days_in_month(year, month))
+    carries.add(@word, step, almanac.month_length(@word))
   }
 
   if not layout.has_valid_year(word) { fail :year_out_of_range }

@@ -18,6 +18,12 @@ pub const year_shift = 46
 
 pub type Word = Int where 0 <= it < 1 << 60
 
+// A word in the years 1 to 9999. With that in its type, a table of years needs no bounds check.
+pub type InRange = Int where first_word <= it < end_word
+
+const first_word = min_year << year_shift
+const end_word = (max_year + 1) << year_shift
+
 pub inline fn year(word: Word) -> Size { word >> year_shift }
 pub inline fn quarter(word: Word) -> Int { ((word >> quarter_shift) & 3) + 1 }
 pub inline fn month_in_quarter(word: Word) -> Int { (word >> month_shift) & 3 }
@@ -47,7 +53,7 @@ pub inline fn pack_time(h: Int, m: Int, s: Int, us: Int) -> Word {
   (h << hour_shift) + (m << minute_shift) + (s << second_shift) + us
 }
 
-pub inline fn has_valid_year(word: Word) -> Bool { min_year <= year(word) <= max_year }
+pub inline fn has_valid_year(word: Int) -> Bool { first_word <= word < end_word }
 
 pub inline fn has_valid_day(word: Word) -> Bool {
   month_in_quarter(word) < 3 and day(word) <= days_in_month(year(word), month(word))

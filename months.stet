@@ -7,24 +7,27 @@ part of dateword
 pub inline fn DateTime.plus_months(self, months: Int) -> DateTime fails Problem {
   spec target = @year() * 12 + @month() - 1 + months
 
-  claim succeeds == (1 <= target / 12 <= 9999)
-  claim if succeeds { is_moved_to(result, self, target / 12, target % 12 + 1) }
+  tested claim succeeds == (1 <= target / 12 <= 9999)
+  tested claim if succeeds { is_moved_to(result, self, target / 12, target % 12 + 1) }
   claim never allocates
 
-  number = @period_number(:month)
-  if months < min_year * 12 - number or months >= (max_year + 1) * 12 - number {
-    fail :year_out_of_range
-  }
+  if not (-12 * max_year < months < 12 * max_year) { fail :year_out_of_range }
 
-  (year, month) = ((number + months) / 12, (number + months) % 12 + 1)
-  day = min(@day(), days_in_month(year, month))
-  DateTime { word: layout.pack_date(year, month, day) + layout.time_bits(@word) }
+  // The month in the quarter has a bias of 1, which it keeps if it carries (carries.stet).
+  (quarters, rest) = (months.floor_div(3), months.floor_mod(3))
+  carry = (layout.month_in_quarter(@word) + rest + 1) >> 2
+  step = 4 * quarters + rest + carry
+  moved = @word + (step << layout.month_shift)
+  if not (layout.has_valid_year(moved)) { fail :year_out_of_range }
+
+  excess = max(@day() - almanac.month_length(moved), 0)
+  DateTime { word: moved - (excess << layout.day_shift) }
 }
 
 // Twelve months for each year, so February 29 becomes February 28 in a common year.
 pub inline fn DateTime.plus_years(self, years: Int) -> DateTime fails Problem {
-  claim succeeds == (1 <= @year() + years <= 9999)
-  claim if succeeds {
+  tested claim succeeds == (1 <= @year() + years <= 9999)
+  tested claim if succeeds {
     result.year() == @year() + years and result.month() == @month()
   }
 
@@ -39,7 +42,7 @@ pub fn DateTime.months_since(self, start: DateTime) -> Int {
   months = @periods_since(start, :month)
 
   // Going that far lands in this time's month, so only the day and the time are left to compare.
-  landing = (min(start.day(), days_in_month(@year(), @month())), layout.time_bits(start.word))
+  landing = (min(start.day(), almanac.month_length(@word)), layout.time_bits(start.word))
   here = (@day(), layout.time_bits(@word))
   months - Int(months > 0 and landing > here) + Int(months < 0 and landing < here)
 }

@@ -20,37 +20,27 @@ table shift_of(unit: Unit) -> Shift {
 
 // The first microsecond of the period that this time is in. It's one mask, for all but a week.
 pub inline fn DateTime.truncate(self, unit: Unit) -> DateTime {
-  claim if unit != :week { fields(result) == start_fields(self, unit) }
-  claim if unit == :week {
+  tested claim if unit != :week { fields(result) == start_fields(self, unit) }
+  tested claim if unit == :week {
     days(result) == days(self) - days(self) % 7 and since_midnight(result) == 0
   }
 
   claim never allocates
 
-  start = DateTime { word: @word & (-1 << shift_of(unit)) }
-  if unit == :week { start.monday() } else { start }
-}
-
-inline fn DateTime.monday(self) -> DateTime {
-  claim days(result) == days(self) - days(self) % 7, since_midnight(result) == since_midnight(self)
-
-  number = @day_number()
-  back = number % 7
-  if back < @day() { return DateTime { word: @word - (back << layout.day_shift) } }
-  @on_day(number - back)
+  if unit == :week { return DateTime { word: almanac.monday(@word) } }
+  DateTime { word: @word & (-1 << shift_of(unit)) }
 }
 
 // From 1 for Monday to 7 for Sunday.
 pub inline fn DateTime.weekday(self) -> Int { @day_number() % 7 + 1 }
 
-inline fn DateTime.day_number(self) -> DayNumber { calendar.day_number(@year(), @month(), @day()) }
+inline fn DateTime.day_number(self) -> Int { almanac.day_number(@word) }
 
 // The same time of day, on another day.
 inline fn DateTime.on_day(self, number: DayNumber) -> DateTime {
-  claim days(result) == number, since_midnight(result) == since_midnight(self)
+  tested claim days(result) == number, since_midnight(result) == since_midnight(self)
 
-  (year, month, day) = calendar.date_of(number)
-  DateTime { word: layout.pack_date(year, month, day) + layout.time_bits(@word) }
+  DateTime { word: almanac.date_of(number) + layout.time_bits(@word) }
 }
 
 spec fn start_fields(t: DateTime, unit: Unit) -> Fields {

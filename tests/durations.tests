@@ -83,6 +83,13 @@ test "every step of up to 32 days, from every day of a year" {
   }
 }
 
+// These are on both sides of the longest step that's looked up within a year.
+test "whole days, from the ends of a year" {
+  (year, count) = (each(1, 1899, 2023, 2024, 9999), each(-1, 0, 1, 58, 59, 60, 61))
+  (month, day) = each((1, 1), (11, 2), (11, 3), (12, 31))
+  expect_plain_sum(Plain { year, month, day, micros: 1 }, count * micros_per_day)
+}
+
 test "every day is the right number of days from the first" {
   first = DateTime(1, 1, 1)
   model.each_day((number, date) => { expect first.plus_days(number) == date.packed() })

@@ -34,6 +34,18 @@ test "adding months agrees with the plain calendar" (sample: Sample, months: i16
   }
 }
 
+test "every step of up to 14 months, from every day of a year" {
+  year = each(1899, 2023, 2024)
+  var start = Plain { year, month: 1, day: 1, micros: model.micros_per_day - 1 }
+  while start.year == year {
+    for months in -14..=14 {
+      expect start.packed().plus_months(months) == start.plus_months(months).packed()
+    }
+
+    start = start.next_day()
+  }
+}
+
 test "a month is whole once its day and time come around" {
   start = DateTime(2024, 1, 31, 12)
   expect DateTime(2024, 2, 29, 11, 59).months_since(start) == 0
