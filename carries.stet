@@ -30,8 +30,8 @@ inline fn biases(month_length: MonthLength) -> Word {
 pub inline fn add(word: Word, step: Word, month_length: MonthLength) -> Word {
   proved require can_ripple(word, step), layout.day(word) <= month_length
 
-  claim is_sum(word, step, result, month_length) by bits
-  claim layout.day(result) <= month_length by bits
+  tested claim is_sum(word, step, result, month_length)
+  tested claim layout.day(result) <= month_length
 
   bias = biases(month_length)
   biased = word + bias
@@ -44,22 +44,49 @@ pub inline fn add(word: Word, step: Word, month_length: MonthLength) -> Word {
 pub inline fn subtract(word: Word, step: Word, month_length: MonthLength) -> Word {
   proved require can_ripple(word, step)
 
-  claim is_sum(result, step, word, month_length) by bits
+  tested claim is_sum(result, step, word, month_length)
 
   difference = word - step
   difference - (biases(month_length) & fields_that_carried(word ^ step ^ difference))
 }
 
 // Given the bits that a carry or a borrow came into, returns a mask of the fields that one left.
-// A field's mask is the bit just above it minus its own lowest bit, and fields of one width share
-// a shift.
-inline fn fields_that_carried(carries: Int) -> Int {
-  above_20 = carries & (1 << second_shift)
-  above_6 = carries & ((1 << minute_shift) | (1 << hour_shift))
-  above_5 = carries & ((1 << day_shift) | (1 << month_shift))
-  above_2 = carries & (1 << quarter_shift)
-  lowest = (above_20 >> 20) | (above_6 >> 6) | (above_5 >> 5) | (above_2 >> 2)
-  (above_20 | above_6 | above_5 | above_2) - lowest
+inline fn fields_that_carried(carries: Int) -> Int { field_masks[mask_number(carries)] }
+
+// The bit just above each field that has a bias, and that field's width.
+const field_ends = [
+  (second_shift, 20),
+  (minute_shift, 6),
+  (hour_shift, 6),
+  (day_shift, 5),
+  (month_shift, 5),
+  (quarter_shift, 2),
+]
+
+const end_bits = field_ends.sum(((end, _)) => 1 << end)
+
+// The multiplier was found by a search. It gives each of the 64 mixes of those bits its own number.
+inline fn mask_number(carries: Int) -> Int {
+  Int((u64(carries & end_bits) *% 0x609_8044_0000) >> 58)
+}
+
+const field_masks = all_field_masks()
+
+fn all_field_masks() -> [Int; 64] {
+  var masks = [0; 64]
+  for mix in 0..64 {
+    var carries = 0, mask = 0
+    for field, (end, width) in field_ends {
+      if (mix >> field) & 1 == 1 {
+        carries |= 1 << end
+        mask |= (1 << end) - (1 << (end - width))
+      }
+    }
+
+    masks[mask_number(carries)] = mask
+  }
+
+  masks
 }
 
 spec fn can_ripple(word: Word, step: Word) -> Bool {

@@ -13,7 +13,7 @@ pub inline fn DateTime.since(self, start: DateTime) -> Duration {
   tested claim result.micros() == elapsed(self) - elapsed(start)
   claim never allocates
 
-  Duration.checked_from_micros(@micros() - start.micros()) else never
+  (@micros() - start.micros()) * 1us
 }
 
 // How many periods later this time's is than `start`'s. So from 23:59 to 00:01 is one day. It
