@@ -12,6 +12,8 @@ import ./calendar { DayNumber, days_in_month, max_year, min_year }
 import ./carries
 import ./day_index { DayIndex }
 import ./layout { Word }
+import ./shapes { Shape, has_fault }
+import ./timestamps
 
 // A time from 0001-01-01T00:00:00 to 9999-12-31T23:59:59.999999. It takes eight bytes, and can be
 // compared, sorted and used as a key.

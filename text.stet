@@ -13,9 +13,15 @@ const full_size = 26
 // Reads `2024-02-29`, `2024-02-29T13:45`, `2024-02-29T13:45:59` or `2024-02-29T13:45:59.25`.
 // The T may be a space or a t, and the point may be a comma. A time zone, or a fraction that isn't
 // a whole number of microseconds, is refused, since dropping it would change the time.
-pub fn DateTime.parse(text: [u8]) -> DateTime fails Problem {
+pub inline fn DateTime.parse(text: [u8]) -> DateTime fails Problem {
   claim never allocates
 
+  word = timestamps.read(text)
+  if layout.has_valid_year(word) { DateTime { word } } else { parse_any(text) }
+}
+
+// Reads every form, and finds what's wrong with any other text.
+fn parse_any(text: [u8]) -> DateTime fails Problem {
   if text.size < date_size { fail :malformed }
   century = digit_pairs(u64(text.load_le16(0)), century_shape)
   date = digit_pairs(text.load_le64(2), date_shape)
@@ -56,32 +62,16 @@ inline fn parse_fraction(text: [u8]) -> Int fails Problem {
   byte_at(pairs, 0) * 10_000 + byte_at(pairs, 2) * 100 + byte_at(pairs, 4)
 }
 
-// What eight bytes have to look like. `zeros` is the text with 0 for each digit. Adding `headroom`
-// to a byte's difference from that sets its top bit if the difference is more than is allowed.
-data Shape { zeros: u64, headroom: u64 }
-
-const century_shape = shape_of("00")
-const date_shape = shape_of("00-00-00")
-const clock_shape = shape_of("00:00:00")
-const short_clock_shape = shape_of("00:00")
-const fraction_shape = shape_of("00000000")
-
-fn shape_of(example: [u8]) -> Shape {
-  zeros = example.load_le64_padded()
-  var headroom = zeros.le_bytes()
-  for edit byte in headroom {
-    byte = if byte == '0' { 0x7f - 9 } else { 0x7f }
-  }
-
-  Shape { zeros, headroom: headroom.load_le64(0) }
-}
+const century_shape = Shape("99")
+const date_shape = Shape("99-99-99")
+const clock_shape = Shape("99:99:99")
+const short_clock_shape = Shape("99:99")
+const fraction_shape = Shape("99999999")
 
 // Checks eight bytes at once. Each byte of the result is the two-digit number that starts there.
 inline fn digit_pairs(bytes: u64, shape: Shape) -> u64 fails Problem {
-  digits = bytes ^ shape.zeros
-
-  // The sum only wraps if a byte has its top bit set, and that's refused anyway.
-  if ((digits +% shape.headroom) | digits) & 0x8080_8080_8080_8080 != 0 { fail :malformed }
+  digits = shape.digits(bytes)
+  if has_fault(shape.faults(digits)) { fail :malformed }
   digits *% 10 +% (digits >> 8)
 }
 

@@ -97,7 +97,7 @@ fn expect_plain_answer(text: [u8]) {
 }
 
 test "every prefix of a text, with any byte changed to any other, is read as a plain parser does" {
-  whole = "2024-02-29T13:45:59.12345600"
+  whole = each("2024-02-29T13:45:59.12345600", "0001-10-31 20:09:00.90000900")
   for size in 0..=whole.size {
     expect_plain_answer(whole[..size])
     for at in 0..size {
@@ -107,5 +107,22 @@ test "every prefix of a text, with any byte changed to any other, is read as a p
         expect_plain_answer(text)
       }
     }
+  }
+}
+
+test "every month and day, and every hour, minute and second, is read as a plain parser does" {
+  year = each("0000", "1900", "2023", "2024", "9999")
+  for a in 0..100 {
+    for b in 0..100 {
+      (first, second) = (a.zero_pad(2), b.zero_pad(2))
+      expect_plain_answer("{year}-{first}-{second}T23:59:59")
+      expect_plain_answer("{year}-12-31T{first}:{second}:{second}.{first}{second}{first}")
+    }
+  }
+}
+
+test "a time that's cut to any size is read as a plain parser does" (sample: Sample) {
+  for size in 0..=26 {
+    expect_plain_answer(sample.packed().ascii()[..size].as_str())
   }
 }
