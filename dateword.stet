@@ -5,7 +5,7 @@ pub module
 
 must not panic
 
-part differences, durations, groups, months, periods, text
+part differences, durations, groups, months, parsing, periods, printing
 
 import ./almanac
 import ./calendar { DayNumber, days_in_month, max_year, min_year }

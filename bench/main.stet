@@ -47,7 +47,19 @@ fn time_each<E>(name: Str, times: [DateTime], work: fn(DateTime) -> Int fails E)
 
 fn time_text(times: [DateTime]) {
   var text = ""
-  time("print", _ => {
+  time("print by interpolating", _ => {
+    text.clear()
+    for t in times { text.add("{t}") }
+    text.size
+  })
+
+  time("print by add_to", _ => {
+    text.clear()
+    for t in times { t.add_to(edit text) }
+    text.size
+  })
+
+  time("print by ascii", _ => {
     text.clear()
     for t in times { text.add(t.ascii().as_str()) }
     text.size

@@ -86,7 +86,11 @@ fn print_times(times: [DateTime]) -> Int {
   var buffer = "", checksum = 0
   for batch in times.chunks(2000) {
     buffer.clear()
-    for time in batch { buffer.add("{time}\n") }
+    for time in batch {
+      time.add_to(edit buffer)
+      buffer.push('\n')
+    }
+
     for at in 0..buffer.size - 7 by 8 {
       checksum = mixed(checksum, Int.wrap(buffer.bytes.load_le64(at)))
     }

@@ -47,6 +47,35 @@ test "what's printed reads back" (sample: Sample) {
   expect plain_parse("{t}") == t
 }
 
+fn plain_text(t: DateTime) -> Text {
+  date = "{t.year().zero_pad(4)}-{t.month().zero_pad(2)}-{t.day().zero_pad(2)}"
+  clock = "{t.hour().zero_pad(2)}:{t.minute().zero_pad(2)}:{t.second().zero_pad(2)}"
+  "{date}T{clock}.{t.microsecond().zero_pad(6)}"
+}
+
+fn expect_plain_text(t: DateTime, before: Str) {
+  whole = plain_text(t)
+  expect t.ascii().as_str() == whole and t.date_text() == whole[..10]
+  expect "{t}" == whole.trim_suffix(".000000")
+
+  var text: Text = before
+  t.add_to(edit text)
+  expect text == "{before}{t}"
+}
+
+test "every way to print agrees with padding each field" (sample: Sample, before: Text) {
+  expect_plain_text(sample.packed(), before)
+}
+
+test "every value of every field is printed" {
+  for n in 0..9999 {
+    date = DateTime(2024, 1, 1).plus_days(n % 366)
+    day = min(date.day(), model.month_length(n + 1, date.month()))
+    t = DateTime(n + 1, date.month(), day, n % 24, n % 60, n / 60 % 60, n % 1000 * 1000 + n / 10)
+    expect_plain_text(t, "é")
+  }
+}
+
 data Order is Json { placed: DateTime }
 
 test "JSON has the text, and refuses an impossible date" {

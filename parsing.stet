@@ -1,4 +1,4 @@
-// Reading and writing ISO 8601 text, whose fields are always in the same places:
+// Reading ISO 8601 text, whose fields are always in the same places:
 //
 //   YYYY-MM-DDTHH:MM:SS.ffffff
 //   0    5  8  11 14 17 20
@@ -79,58 +79,4 @@ inline fn byte_at(bytes: u64, index: Int) -> Int {
   require 0 <= index < 8
 
   Int((bytes >> (8 * index)) & 0xff)
-}
-
-// All 26 characters, as in `2024-02-29T13:45:59.000000`, for a caller that mustn't allocate or
-// wants a fixed width. A prefix of it names a period: the first 7 are the month, for instance.
-pub inline fn DateTime.ascii(self) -> [Ascii; 26] {
-  claim never allocates
-
-  (year, microsecond) = (@year(), @microsecond())
-  var out: [Ascii; 26] = blank_text
-  put_pair(edit out, 0, year / 100)
-  put_pair(edit out, 2, year % 100)
-  put_pair(edit out, 5, @month())
-  put_pair(edit out, 8, @day())
-  put_pair(edit out, 11, @hour())
-  put_pair(edit out, 14, @minute())
-  put_pair(edit out, 17, @second())
-  put_pair(edit out, 20, microsecond / 10_000)
-  put_pair(edit out, 22, microsecond / 100 % 100)
-  put_pair(edit out, 24, microsecond % 100)
-  out
-}
-
-const blank_text: [Ascii; 26] = [
-  '0', '0', '0', '0', '-', '0', '0', '-', '0', '0', 'T', '0', '0', ':', '0', '0', ':', '0', '0',
-  '.', '0', '0', '0', '0', '0', '0',
-]
-
-const pair_texts = all_pair_texts()
-
-fn all_pair_texts() -> [[Ascii; 2]; 100] {
-  var texts = [[Ascii('0'); 2]; 100]
-  for n in 0..100 { texts[n] = [Ascii('0' + n / 10), Ascii('0' + n % 10)] }
-  texts
-}
-
-inline fn put_pair(edit out: [Ascii; 26], at: Size, number: Int) {
-  require at + 2 <= full_size, 0 <= number < 100
-
-  out[at..at + 2].copy_from(pair_texts[number])
-}
-
-// Just the date, as in `2024-02-29`.
-pub fn DateTime.date_text(self) -> Text { @ascii()[..date_size].as_str() }
-
-// A time prints as `2024-02-29T13:45:59`, with six more places if it has a fraction. JSON and the
-// other formats use the same text.
-pub DateTime is Shown, FromText {
-  fn text(self) -> Text {
-    @ascii()[..if @microsecond() == 0 { seconds_size } else { full_size }].as_str()
-  }
-
-  fn read(text: Str) -> DateTime? {
-    DateTime.parse(text) catch _ { return none }
-  }
 }

@@ -1,0 +1,69 @@
+// Writing ISO 8601 text, a piece at a time from tables that the word's fields index.
+
+part of dateword
+
+// All 26 characters, as in `2024-02-29T13:45:59.000000`, for a caller that mustn't allocate or
+// wants a fixed width. A prefix of it names a period: the first 7 are the month, for instance.
+pub inline fn DateTime.ascii(self) -> [Ascii; 26] {
+  claim never allocates
+
+  var out = [Ascii(0); 26]
+  @each_piece((at, piece) => out[at..at + piece.size].copy_from(piece))
+  out
+}
+
+// Just the date, as in `2024-02-29`.
+pub fn DateTime.date_text(self) -> Text { @ascii()[..date_size].as_str() }
+
+// Appends what `"{time}"` gives, without making a Text for it. It's the fast way to print many.
+pub inline fn DateTime.add_to(self, edit text: Text) {
+  // The pieces go straight into the text, since copying them from `ascii` stalls on their stores.
+  text.reserve(full_size)
+  @each_piece((_, piece) => text.add(piece.as_str()))
+
+  // Cutting an empty fraction off afterward takes no branch.
+  text.truncate(text.size - if @microsecond() == 0 { full_size - seconds_size } else { 0 })
+}
+
+// A time prints as `2024-02-29T13:45:59`, with six more places if it has a fraction. JSON and the
+// other formats use the same text.
+pub DateTime is Shown, FromText {
+  inline fn text(self) -> Text {
+    var text = ""
+    @add_to(edit text)
+    text
+  }
+
+  fn read(text: Str) -> DateTime? {
+    DateTime.parse(text) catch _ { return none }
+  }
+}
+
+// Calls `put` with the position and the characters of each piece, in order.
+inline fn DateTime.each_piece(self, put: fn(Size, [Ascii])) {
+  thousands = @microsecond() / 1000
+  put(0, year_texts[@year()])
+  put(4, date_texts[(@word >> layout.day_shift) & 511])
+  put(10, hour_texts[@hour()])
+  put(14, minute_texts[@minute()])
+  put(16, second_texts[@second()])
+  put(20, triple_texts[thousands])
+  put(23, triple_texts[@microsecond() - 1000 * thousands])
+}
+
+// Each table covers every value of its field's bits, so that reading it needs no bounds check.
+const year_texts =
+  List.filled_by(max_year + 1, n => [digit(n / 1000), digit(n / 100), digit(n / 10), digit(n)])
+
+const hour_texts = List.filled_by(32, n => [Ascii('T'), digit(n / 10), digit(n), ':'])
+const minute_texts = List.filled_by(64, n => [digit(n / 10), digit(n)])
+const second_texts = List.filled_by(64, n => [Ascii(':'), digit(n / 10), digit(n), '.'])
+const triple_texts = List.filled_by(1049, n => [digit(n / 100), digit(n / 10), digit(n)])
+
+const date_texts = List.filled_by(512, slot => {
+  (month, day) = (layout.month(slot << layout.day_shift), layout.day(slot << layout.day_shift))
+  [Ascii('-'), digit(month / 10), digit(month), '-', digit(day / 10), digit(day)]
+})
+
+// The last digit of a number.
+fn digit(n: Size) -> Ascii { Ascii('0' + n % 10) }
