@@ -10,8 +10,8 @@ part differences, durations, groups, months, parsing, periods, printing
 import ./almanac
 import ./calendar { DayNumber, days_in_month, max_year, min_year }
 import ./carries
-import ./day_index { DayIndex }
 import ./layout { Word }
+import ./period_index { PeriodIndex, Shift }
 import ./shapes { Shape, has_fault }
 import ./timestamps
 

@@ -11,33 +11,31 @@ pub data Group<Total> { start: DateTime, total: Total }
 //     for week in sales.in_order() { … }
 //
 // Memory grows with the number of periods, and not with the number of values.
-//
-// A day or anything longer is found in `by_day`, with no hashing. Each of a week's days has a slot
-// there, so its Monday is only worked out once for each. A table of hours, minutes or seconds could
-// be huge and nearly empty, so those go in `within_days`.
 pub type Groups<Total: Owned + Copy> {
   unit: Unit,
   empty: Total,
-  groups: List<Group<Total>> = [],
-  by_day: DayIndex,
-  within_days: Map<DateTime, Size> = Map(),
+  index: PeriodIndex,
+
+  // These are apart so that more totals fit in the processor's cache.
+  starts: List<DateTime> = [],
+  totals: List<Total> = [],
 }
-  claim every _, position in @within_days { position < @groups.size }
+  claim @starts.size == @totals.size
 
 // Each period's total starts as a copy of `empty`.
 pub fn Groups.new(unit: Unit, take empty: Total) -> Groups<Total> {
-  Groups { unit, empty, by_day: DayIndex(max(shift_of(unit), layout.day_shift)) }
+  Groups { unit, empty, index: PeriodIndex(shift_of(unit)) }
 }
 
 // The total for the period that `time` is in, to change in place. A new period is added.
 pub fn Groups.total(edit self, time: DateTime) -> edit Total {
   position = @position(time)
-  @groups[position].total
+  @totals[position]
 }
 
 // The periods that have been seen, earliest first.
 pub fn Groups.in_order(self) -> List<Group<Total>> {
-  var groups = copy @groups
+  var groups = List.filled_by(@totals.size, at => Group { start: @starts[at], total: @totals[at] })
   groups.sort_by_int(group => group.start.word)
   groups
 }
@@ -51,39 +49,42 @@ pub fn count_by(times: [DateTime], unit: Unit) -> List<Group<Int>> {
 }
 
 inline fn Groups.position(edit self, time: DateTime) -> Size {
-  claim result < @groups.size, @at_most_added_to(old self)
+  tested claim result < @totals.size, @at_most_added_to(old self)
 
-  known = @by_day.get(time.word)
-  if known < @groups.size { return known }
+  known = @index.near_position(time.word)
+  if 0 <= known < @totals.size { return known }
   position = @find_or_add(time)
 
   // This is proved, and spelled out so that the index in `total` is known to be safe in any caller.
-  if position >= @groups.size { never }
+  if position >= @totals.size { never }
   position
 }
 
 fn Groups.find_or_add(edit self, time: DateTime) -> Size {
-  claim result < @groups.size, @at_most_added_to(old self)
+  tested claim result < @totals.size, @at_most_added_to(old self)
 
+  known = @index.find(time.word)
+  if known < @totals.size { return known }
+
+  // Each of a week's days has its own place in the index, so its Monday is only worked out once.
   start = time.truncate(@unit)
-  var position = @groups.size
-  if shift_of(@unit) < layout.day_shift {
-    position = @within_days.get_or_insert(start, position)
-  } else {
-    known = @by_day.get(start.word)
-    if known < @groups.size { position = known } else { @by_day.put(start.word, position) }
-    @by_day.put(time.word, position)
+  var position = if @unit == :week { @index.find(start.word) } else { known }
+  if position >= @totals.size {
+    position = @totals.size
+    @starts.push(start)
+    @totals.push(@empty)
+    @index.put(start.word, position)
   }
 
-  if position == @groups.size { @groups.push(Group { start, total: @empty }) }
+  if @unit == :week { @index.put(time.word, position) }
   position
 }
 
 // Whether the totals are as they were, apart from any new ones, which are empty.
 spec fn Groups.at_most_added_to(self, before: Groups<Total>) -> Bool {
   identical(@empty, before.empty)
-    and @groups.size >= before.groups.size
-    and every at, group in @groups {
-      identical(group.total, if at < before.groups.size { before.groups[at].total } else { @empty })
+    and @totals.size >= before.totals.size
+    and every at, total in @totals {
+      identical(total, if at < before.totals.size { before.totals[at] } else { @empty })
     }
 }

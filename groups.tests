@@ -1,17 +1,22 @@
+import sim
+
 test "more values in the same periods change nothing but the totals" {
   days = List.filled_by(1000, n => DateTime(2020, 1, 1).plus_days(n))
   var counts = Groups.new(each(Unit.all), 0)
   for day in days { counts.total(day) += 1 }
 
   before = copy counts
-  for day in days { counts.total(day.plus(5ms)) += 1 }
-  expect counts.groups == before.groups.map(group => Group { ..group, total: 2 * group.total })
-  expect counts.by_day == before.by_day and counts.within_days == before.within_days
+  bytes = sim.bytes_allocated(() => {
+    for day in days { counts.total(day.plus(5ms)) += 1 }
+  })
+
+  expect counts.totals == before.totals.map(total => 2 * total)
+  expect counts.starts == before.starts and counts.index == before.index and bytes == 0
 }
 
 test "every time in a day that's been seen takes the path that can't allocate" {
   days = List.filled_by(1000, n => DateTime(2020, 1, 1).plus_days(-n))
   var counts = Groups.new(each(Unit.day, :week, :month, :quarter, :year), 0)
   for day in days { counts.total(day) += 1 }
-  expect days.all(day => counts.by_day.get(day.plus(23h).word) < counts.groups.size)
+  expect days.all(day => 0 <= counts.index.near_position(day.plus(23h).word) < counts.totals.size)
 }

@@ -5,8 +5,6 @@ part of dateword
 // A kind of period. Weeks start on Monday, and quarters in January, April, July and October.
 pub type Unit = year | quarter | month | week | day | hour | minute | second
 
-type Shift = Int where layout.second_shift <= it <= layout.year_shift
-
 // How many low bits of the word have no say in which period a time is in.
 table shift_of(unit: Unit) -> Shift {
   :year         => layout.year_shift

@@ -43,6 +43,21 @@ test "counts are right however far the times are spread" {
   expect count_by(times, unit) == plain_counts(times, unit)
 }
 
+fn counts_one_by_one(times: [DateTime], unit: Unit) -> List<Group<Int>> {
+  var counts = Groups.new(unit, 0)
+  for time in times { counts.total(time) += 1 }
+  counts.in_order()
+}
+
+test "totals are right when a few times are far from the rest, first or last" {
+  (unit, days) = (each(Unit.all), each(1, 800))
+  var rng = random.new(2)
+  near = List.filled_by(3000, _ => DateTime(2020, 1, 1).plus(rng.below(days * 86_400) * 1s))
+  far = [DateTime(9999, 12, 31), DateTime(1, 1, 1), DateTime(1970, 1, 1), DateTime(9999, 12, 27)]
+  times = if each(true, false) { far + near + far } else { near + far + near }
+  expect counts_one_by_one(times, unit) == plain_counts(times, unit)
+}
+
 test "a week that spans two years is one group, whichever day comes first" {
   times = [DateTime(2026, 12, 28), DateTime(2026, 12, 31), DateTime(2027, 1, 3)]
   first = times[each(0..3)]

@@ -1,0 +1,32 @@
+// A slot for each key in one unbroken range, which widens as keys arrive. Finding a slot is one
+// subtraction and one comparison.
+
+// A word without the bits below some field.
+pub type Key = Int where 0 <= it < 1 << 40
+
+pub type Window {
+  blank: i32,  // What a new slot holds.
+  pub readonly first: Key = 0,
+  pub readonly slots: List<i32> = [],
+}
+
+pub fn Window.new(blank: i32) -> Window { Window { blank } }
+
+pub fn Window.slot(self, key: Key) -> edit i32? { @slots.get(key - @first) }
+
+// Widens the range to include a key, unless that takes more than `max_size` slots.
+pub fn Window.try_to_cover(edit self, key: Key, max_size: Size) {
+  if @slots.is_empty() { @first = key }
+  if 0 <= key - @first < @slots.size { return }
+
+  // Each widening copies the slots, so it adds at least a quarter.
+  spare = @slots.size / 4
+  first = if key < @first { max(key - spare, 0) } else { @first }
+  end = if key < @first { @first + @slots.size } else { key + 1 + spare }
+  if end - first > max_size { return }
+
+  var slots = List.filled(end - first, @blank)
+  slots[@first - first..][..@slots.size].copy_from(@slots)
+  @slots = slots
+  @first = first
+}
