@@ -5,8 +5,9 @@ pub module
 
 must not panic
 
-part differences, durations, groups, months, parsing, periods, printing
+part counting, differences, durations, groups, months, parsing, periods, printing
 
+import parallel
 import ./almanac
 import ./calendar { DayNumber, days_in_month, max_year, min_year }
 import ./carries
@@ -14,6 +15,7 @@ import ./layout { Word }
 import ./period_index { PeriodIndex, Shift }
 import ./shapes { Shape, has_fault }
 import ./timestamps
+import ./window { Key, Window }
 
 // A time from 0001-01-01T00:00:00 to 9999-12-31T23:59:59.999999. It takes eight bytes, and can be
 // compared, sorted and used as a key.

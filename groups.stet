@@ -40,14 +40,6 @@ pub fn Groups.in_order(self) -> List<Group<Total>> {
   groups
 }
 
-// How many of the times are in each period, earliest first. A period that has none is left out.
-pub fn count_by(times: [DateTime], unit: Unit) -> List<Group<Int>> {
-  var counts = Groups.new(unit, 0)
-  for time in times { counts.total(time) += 1 }
-
-  counts.in_order()
-}
-
 inline fn Groups.position(edit self, time: DateTime) -> Size {
   tested claim result < @totals.size, @at_most_added_to(old self)
 

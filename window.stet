@@ -14,6 +14,8 @@ pub fn Window.new(blank: i32) -> Window { Window { blank } }
 
 pub fn Window.slot(self, key: Key) -> edit i32? { @slots.get(key - @first) }
 
+pub fn Window.all_slots(self) -> edit [i32] { @slots[..] }
+
 // Widens the range to include a key, unless that takes more than `max_size` slots.
 pub fn Window.try_to_cover(edit self, key: Key, max_size: Size) {
   if @slots.is_empty() { @first = key }

@@ -55,7 +55,32 @@ test "totals are right when a few times are far from the rest, first or last" {
   near = List.filled_by(3000, _ => DateTime(2020, 1, 1).plus(rng.below(days * 86_400) * 1s))
   far = [DateTime(9999, 12, 31), DateTime(1, 1, 1), DateTime(1970, 1, 1), DateTime(9999, 12, 27)]
   times = if each(true, false) { far + near + far } else { near + far + near }
-  expect counts_one_by_one(times, unit) == plain_counts(times, unit)
+  expected = plain_counts(times, unit)
+  expect counts_one_by_one(times, unit) == expected and count_by(times, unit) == expected
+}
+
+test "a list is counted as its times are one by one" (start: Sample, steps: List<u16>, unit: Unit) {
+  first = start.packed().truncate(:year)
+  times = (steps + [0]).repeat(300 / (steps.size + 1) + 1).map(step => first.plus(step * 7m))
+  expect count_by(times, unit) == counts_one_by_one(times, unit)
+}
+
+// It's long enough for every core to get a part, and the parts are of different sizes.
+fn long_log() -> List<DateTime> {
+  List.filled_by(270_001, n => DateTime(2023, 12, 1).plus(n * 97s))
+}
+
+test "a long list is counted as its times are one by one" {
+  var times = long_log(), rng = random.new(3)
+  match each(0..4) {
+    0 => {}
+    1 => rng.shuffle(edit times)
+    2 => times.reverse()
+    else => times.push(DateTime(9999, 12, 31))
+  }
+
+  unit = each(Unit.week, :quarter, :hour)
+  expect count_by(times, unit) == counts_one_by_one(times, unit)
 }
 
 test "a week that spans two years is one group, whichever day comes first" {
