@@ -8,6 +8,29 @@ const min_part_size = 1 << 16
 
 fn part_count(size: Size) -> Int { (size / min_part_size).clamp(1, max_parts) }
 
+// A total of your own for each period, earliest first. `add` adds the item at a position in `times`
+// to its period's total. The list may be split, and then `join` adds a later part's total to an
+// earlier one's. Each part's starts as `empty`, so joining that mustn't change anything.
+pub inline fn total_by<Total: Owned + Copy, E>(
+  times: [DateTime],
+  unit: Unit,
+  take empty: Total,
+  add: pure fn(edit Total, Size) fails E,
+  join: pure fn(edit Total, Total),
+) -> List<Group<Total>> fails E {
+  groups = parallel.fold(
+    times.size,
+    part_count(times.size),
+    Groups.new(unit, empty),
+    (edit part, at) => add(edit part.total(times[at]), at),
+    (edit all, take part) => {
+      for at, start in part.starts { join(edit all.total(start), part.totals[at]) }
+    },
+  )
+
+  groups.in_order()
+}
+
 // How many of the times are in each period, earliest first. A period that has none is left out.
 pub fn count_by(times: [DateTime], unit: Unit) -> List<Group<Int>> {
   if min_tally_size <= times.size <= max_tally_size and tally_by(times, unit) is some(groups) {

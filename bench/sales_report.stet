@@ -3,13 +3,18 @@
 //
 // Checksums go to standard output, so that two builds can be compared, and each part's best time
 // goes to standard error. An argument sets another number of orders.
-import dateword { DateTime, Groups, Unit, count_by }
+import dateword { DateTime, Unit, count_by, total_by }
 import random
 
 const repeats = 5
 const units = [Unit.day, :week, :quarter, :month, :hour]
 
 data Sales { orders: Int = 0, cents: Int = 0 }
+
+fn Sales.add(edit self, more: Sales) {
+  @orders += more.orders
+  @cents += more.cents
+}
 
 // Each line is one timestamp, in whole seconds or with three or six decimal places.
 fn make_log(size: Size, is_shuffled: Bool) -> Text {
@@ -47,15 +52,16 @@ fn count_orders(times: [DateTime], unit: Unit) -> Int {
 }
 
 fn total_sales(times: [DateTime], cents: [u32], unit: Unit) -> Int {
-  var groups = Groups.new(unit, Sales {})
-  for at, time in times {
-    edit sales = groups.total(time)
-    sales.orders += 1
-    sales.cents += cents[at]
-  }
+  groups = total_by(
+    times,
+    unit,
+    Sales {},
+    (edit sales, at) => sales.add(Sales { orders: 1, cents: cents[at] }),
+    (edit sales, more) => sales.add(more),
+  )
 
   var checksum = 0
-  for group in groups.in_order() {
+  for group in groups {
     checksum = mixed(mixed(checksum, group.start.word() + group.total.orders), group.total.cents)
   }
 

@@ -1,4 +1,4 @@
-import dateword { DateTime, Group, Groups, Unit, count_by }
+import dateword { DateTime, Group, Groups, Unit, count_by, total_by }
 import random
 import ./model { Plain, Sample }
 
@@ -87,4 +87,44 @@ test "a week that spans two years is one group, whichever day comes first" {
   times = [DateTime(2026, 12, 28), DateTime(2026, 12, 31), DateTime(2027, 1, 3)]
   first = times[each(0..3)]
   expect count_by([first] + times, :week) == [Group { start: times[0], total: 4 }]
+}
+
+// Each total lists its times' positions, so it shows one that's lost, repeated or out of order.
+fn expect_totals_as_one_by_one(times: [DateTime], unit: Unit) {
+  var expected = Groups.new(unit, List<Int>())
+  for at, time in times { expected.total(time).push(at) }
+
+  found = total_by(
+    times,
+    unit,
+    List<Int>(),
+    (edit positions, at) => positions.push(at),
+    (edit positions, later) => positions.extend(later),
+  )
+
+  expect found == expected.in_order()
+}
+
+test "a list is totaled as its times are one by one" (samples: List<Sample>, unit: Unit) {
+  expect_totals_as_one_by_one(samples.map(sample => sample.packed()).repeat(2), unit)
+}
+
+test "a long list's parts are joined in order" {
+  var times = long_log(), rng = random.new(4)
+  if each(true, false) { rng.shuffle(edit times) }
+  expect_totals_as_one_by_one(times, each(Unit.week, :quarter))
+}
+
+type Refund { at: Int }
+
+test "totaling a list stops with its first failure" {
+  expect total_by(
+    long_log(),
+    :year,
+    0,
+    (edit sum, at) => {
+      if at % 100_000 == 99_999 { fail Refund { at } } else { sum += 1 }
+    },
+    (edit sum, more) => { sum += more },
+  ) fails Refund { at: 99_999 }
 }
