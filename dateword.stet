@@ -5,9 +5,10 @@ pub module
 
 must not panic
 
-part counting, differences, durations, groups, months, parsing, periods, printing
+part counting, differences, durations, groups, months, parsing, periods, printing, sorting
 
 import parallel
+import sorted/numbers
 import ./almanac
 import ./calendar { DayNumber, days_in_month, max_year, min_year }
 import ./carries

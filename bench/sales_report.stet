@@ -3,7 +3,7 @@
 //
 // Checksums go to standard output, so that two builds can be compared, and each part's best time
 // goes to standard error. An argument sets another number of orders.
-import dateword { DateTime, Unit, count_by, total_by }
+import dateword { DateTime, Unit, count_by, sort_times, total_by }
 import random
 
 const repeats = 5
@@ -82,8 +82,8 @@ fn work_out_dates(times: [DateTime]) -> Int {
   checksum
 }
 
-fn sort_times(edit times: [DateTime]) -> Int {
-  times.sort_by_int(time => time.word())
+fn sort_orders(edit times: [DateTime]) -> Int {
+  sort_times(edit times)
   times.get(times.size / 2)?.word() else 0
 }
 
@@ -129,7 +129,7 @@ fn report(log: Str, cents: [u32], edit parts: Parts) {
   }
 
   parts.time("five dates", () => work_out_dates(times))
-  parts.time("sort", () => sort_times(edit times))
+  parts.time("sort", () => sort_orders(edit times))
   parts.time("print", () => print_times(times))
 }
 
