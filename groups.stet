@@ -43,8 +43,10 @@ pub fn Groups.in_order(self) -> List<Group<Total>> {
 inline fn Groups.position(edit self, time: DateTime) -> Size {
   tested claim result < @totals.size, @at_most_added_to(old self)
 
-  known = @index.near_position(time.word)
-  if 0 <= known < @totals.size { return known }
+  near = @index.in_window(time.word)
+  if 0 <= near < @totals.size { return near }
+  far = @index.in_pages(time.word)
+  if far < @totals.size { return far }
   position = @find_or_add(time)
 
   // This is proved, and spelled out so that the index in `total` is known to be safe in any caller.
@@ -55,20 +57,15 @@ inline fn Groups.position(edit self, time: DateTime) -> Size {
 fn Groups.find_or_add(edit self, time: DateTime) -> Size {
   tested claim result < @totals.size, @at_most_added_to(old self)
 
-  known = @index.find(time.word)
-  if known < @totals.size { return known }
-
-  // Each of a week's days has its own place in the index, so its Monday is only worked out once.
   start = time.truncate(@unit)
-  var position = if @unit == :week { @index.find(start.word) } else { known }
-  if position >= @totals.size {
-    position = @totals.size
+  position = min(@index.get_or_put(start.word, @totals.size), @totals.size)
+  if position == @totals.size {
     @starts.push(start)
     @totals.push(@empty)
-    @index.put(start.word, position)
   }
 
-  if @unit == :week { @index.put(time.word, position) }
+  // Each of a week's days has its own place in the index, so its Monday is only worked out once.
+  if @unit == :week { _ = @index.get_or_put(time.word, position) }
   position
 }
 

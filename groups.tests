@@ -18,5 +18,5 @@ test "every time in a day that's been seen takes the path that can't allocate" {
   days = List.filled_by(1000, n => DateTime(2020, 1, 1).plus_days(-n))
   var counts = Groups.new(each(Unit.day, :week, :month, :quarter, :year), 0)
   for day in days { counts.total(day) += 1 }
-  expect days.all(day => 0 <= counts.index.near_position(day.plus(23h).word) < counts.totals.size)
+  expect days.all(day => 0 <= counts.index.in_window(day.plus(23h).word) < counts.totals.size)
 }

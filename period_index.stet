@@ -18,52 +18,54 @@ pub type PeriodIndex {
   far_times: Map<Key, Size> = Map(),
 }
 
-// The window may always have enough slots for 32 years of days, and 16 more for each that's in use.
-const free_slots = 1 << 14
-const slots_per_period = 16
-
 pub fn PeriodIndex.new(shift: Shift) -> PeriodIndex {
   PeriodIndex { shift, near: Window(-1), far_days: DayIndex(max(shift, layout.day_shift)) }
 }
 
 // The position for a word if it's in the window, and otherwise -1.
-pub inline fn PeriodIndex.near_position(self, word: Word) -> Int {
+pub inline fn PeriodIndex.in_window(self, word: Word) -> Int {
   claim never allocates
 
   @near.slot(word >> @shift) else -1
 }
 
-// The position that was put for a word, or `vacant`. It's copied into the window if there's now
-// room.
-pub fn PeriodIndex.find(edit self, word: Word) -> Size {
-  near = @near_position(word)
-  if near >= 0 { return near }
+// The position for a word if it's in a year's page, and otherwise `vacant`.
+pub inline fn PeriodIndex.in_pages(self, word: Word) -> Size { @far_days.get(word) }
 
-  far = if @shift < layout.day_shift {
-    @far_times.get(word >> @shift) else vacant
-  } else {
-    @far_days.get(word)
-  }
+// The position for a word, which becomes `new` if it has none.
+pub fn PeriodIndex.get_or_put(edit self, word: Word, new: Size) -> Size {
+  if @in_window(word) >= 0 { return @in_window(word) }
+  if @in_pages(word) != vacant { return @in_pages(word) }
 
-  if far != vacant { _ = @put_near(word, far) }
-  far
-}
-
-pub fn PeriodIndex.put(edit self, word: Word, position: Size) {
-  if @put_near(word, position) { return }
-  if @shift < layout.day_shift {
-    @far_times[word >> @shift] = position
-  } else {
-    @far_days.put(word, position)
-  }
-}
-
-fn PeriodIndex.put_near(edit self, word: Word, position: Size) -> Bool {
-  narrow = i32.of(position) else return false
   key = word >> @shift
-  @near.try_to_cover(key, free_slots + slots_per_period * @near_count)
-  edit slot = @near.slot(key) else return false
-  @near_count += Int(slot < 0)
-  slot = narrow
-  true
+  @near.try_to_cover(key, @max_slots())
+  if @near.slots.size == 1 and key != @near.first and not @far_times.has(key) {
+    // The first time may be the stray one, so the window doesn't stay on it.
+    if Size.of(@near.slots[0]) is some(first) { _ = @get_or_put_far(@near.first << @shift, first) }
+    @near = Window(-1)
+    @near_count = 0
+    @near.try_to_cover(key, 1)
+  }
+
+  if edit @near.slot(key) is some(slot) and new <= i32.max_value() {
+    // The window may have widened over something in the Map.
+    position = @far_times.get(key) else new
+    slot = i32.of(position) else -1
+    @near_count += 1
+    return position
+  }
+
+  @get_or_put_far(word, new)
+}
+
+inline fn PeriodIndex.get_or_put_far(edit self, word: Word, new: Size) -> Size {
+  if @shift < layout.day_shift { return @far_times.get_or_insert(word >> @shift, new) }
+  @far_days.put(word, new)
+  new
+}
+
+// The window may have 16 slots for each that's in use, and at first enough for 32 years of days, or
+// a month of hours.
+fn PeriodIndex.max_slots(self) -> Size {
+  16 * @near_count + if @shift < layout.day_shift { 1 << 10 } else { 1 << 14 }
 }

@@ -5,25 +5,28 @@ fn hour_word(year: Int, hours: Int) -> Word {
 test "far-off periods are found, and take no room in the window" {
   var index = PeriodIndex(each(layout.hour_shift, layout.day_shift))
   years = [2024, 9999, 1]
-  for position, year in years { index.put(hour_word(year, 0), position) }
-  for position, year in years { expect index.find(hour_word(year, 0)) == position }
-  expect index.find(hour_word(each(2, 2023, 2024), 32)) == vacant
+  for position, year in years {
+    expect index.get_or_put(hour_word(year, 0), position) == position
+  }
+
+  for position, year in years { expect index.get_or_put(hour_word(year, 0), 3) == position }
   expect index.near.slots.size == 1
+  expect index.get_or_put(hour_word(each(2, 2023, 2024), 32), 3) == 3
 }
 
-test "a far-off period joins the window once those between are dense" {
+test "a far-off hour joins the window once those between are dense" {
   var index = PeriodIndex(layout.hour_shift)
-  far = hour_word(2024, 3 * free_slots)
-  index.put(hour_word(2024, 0), 0)
-  index.put(far, 1)
-  expect index.near_position(far) == -1
+  far = hour_word(2024, 3000)
+  expect index.get_or_put(far, 0) == 0
 
-  for n in 1..free_slots { index.put(hour_word(2024, 2 * n), n + 1) }
-  expect index.find(far) == 1 and index.near_position(far) == 1
+  // The window leaves the first hour for the rest.
+  for n in 1..1000 { expect index.get_or_put(hour_word(2024, 2 * n), n) == n }
+  expect index.in_window(hour_word(2024, 2)) == 1 and index.in_window(far) == -1
+  expect index.get_or_put(far, 1000) == 0 and index.in_window(far) == 0
 }
 
 test "a position that's too large for the window is kept" {
   var index = PeriodIndex(each(layout.hour_shift, layout.day_shift))
-  index.put(hour_word(2024, 0), 1 << 31)
-  expect index.find(hour_word(2024, 0)) == 1 << 31
+  expect index.get_or_put(hour_word(2024, 0), 1 << 31) == 1 << 31
+  expect index.get_or_put(hour_word(2024, 0), each(0, 1 << 32)) == 1 << 31
 }

@@ -1,5 +1,5 @@
 // Times the package on ten million timestamps, spread at random over ten years.
-import dateword { DateTime, Unit, count_by }
+import dateword { DateTime, Groups, Unit, count_by, sort_times }
 import random
 
 const size = 10_000_000
@@ -33,6 +33,12 @@ fn time_counting(order: Str, times: [DateTime], units: [Unit]) {
       groups = count_by(times, unit)
       if groups.sum(group => group.total) != times.size { panic("the counts don't add up") }
       groups.size
+    })
+
+    time("Groups by {unit}, {order}", _ => {
+      var counts = Groups.new(unit, 0)
+      for t in times { counts.total(t) += 1 }
+      counts.in_order().size
     })
   }
 }
@@ -72,6 +78,13 @@ fn time_text(times: [DateTime]) {
   })
 }
 
+// The time includes copying the list.
+fn sorted_word(times: [DateTime], at: Int, sort: fn(edit [DateTime])) -> Int {
+  var all = copy times
+  sort(edit all)
+  all[at].word()
+}
+
 fn main() {
   first = DateTime(2017, 1, 1)
   var times = random_times(first, DateTime(2027, 1, 1))
@@ -91,7 +104,13 @@ fn main() {
   )
   time_text(times)
 
-  times.sort_by_int(t => t.word())
+  time(
+    "sort by sort_by_int",
+    run => sorted_word(times, run, (edit all) => all.sort_by_int(t => t.word())),
+  )
+  time("sort by sort_times", run => sorted_word(times, run, (edit all) => sort_times(edit all)))
+
+  sort_times(edit times)
   time_counting("sorted", times, [:day, :week, :quarter])
 
   // The worst case: there are 3.65 million days, and nearly every one is a group.
