@@ -30,8 +30,8 @@ inline fn biases(month_length: MonthLength) -> Word {
 pub inline fn add(word: Word, step: Word, month_length: MonthLength) -> Word {
   proved require can_ripple(word, step), layout.day(word) <= month_length
 
-  tested claim is_sum(word, step, result, month_length)
-  tested claim layout.day(result) <= month_length
+  claim is_sum(word, step, result, month_length) by bits
+  claim layout.day(result) <= month_length by bits
 
   bias = biases(month_length)
   biased = word + bias
@@ -44,10 +44,29 @@ pub inline fn add(word: Word, step: Word, month_length: MonthLength) -> Word {
 pub inline fn subtract(word: Word, step: Word, month_length: MonthLength) -> Word {
   proved require can_ripple(word, step)
 
-  tested claim is_sum(result, step, word, month_length)
+  claim is_sum(result, step, word, month_length) by bits
 
   difference = word - step
   difference - (biases(month_length) & fields_that_carried(word ^ step ^ difference))
+}
+
+// Adds to the month and keeps the day, which may not be in the new month. The caller has to check
+// the result's year.
+pub inline fn add_months(word: Word, months: Int) -> Int {
+  proved require layout.month_in_quarter(word) < 3, -(1 << 17) < months < 1 << 17
+
+  claim month_number(result) == month_number(word) + months, (result >> month_shift) & 3 < 3
+  claim result & ((1 << month_shift) - 1) == word & ((1 << month_shift) - 1)
+
+  // The month in the quarter has a bias of 1, which it keeps if it carries.
+  (quarters, rest) = (months.floor_div(3), months.floor_mod(3))
+  carry = (layout.month_in_quarter(word) + rest + 1) >> 2
+  word + ((4 * quarters + rest + carry) << month_shift)
+}
+
+// The months since the start of a year 0.
+pub spec fn month_number(word: Int) -> Int {
+  3 * (word >> quarter_shift) + ((word >> month_shift) & 3)
 }
 
 // Given the bits that a carry or a borrow came into, returns a mask of the fields that one left.

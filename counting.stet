@@ -1,4 +1,4 @@
-// Counts and totals for a whole list of times at once. A long list is split among several cores.
+// Counts a whole list of times at once. A long list is split among several cores.
 
 part of dateword
 
@@ -6,36 +6,13 @@ part of dateword
 const max_parts = 4
 const min_part_size = 1 << 16
 
-fn part_count(size: Size) -> Int { (size / min_part_size).clamp(1, max_parts) }
+internal type PartCount = Int where 1 <= it <= max_parts
 
-// A total of your own for each period, earliest first. `add` adds the item at a position in `times`
-// to its period's total. The list may be split, and then `join` adds a later part's total to an
-// earlier one's. Each part's starts as `empty`, so joining that mustn't change anything.
-pub inline fn total_by<Total: Owned + Copy, E>(
-  times: [DateTime],
-  unit: Unit,
-  take empty: Total,
-  add: pure fn(edit Total, Size) fails E,
-  join: pure fn(edit Total, Total),
-) -> List<Group<Total>> fails E {
-  groups = parallel.fold(
-    times.size,
-    part_count(times.size),
-    Groups.new(unit, empty),
-    (edit part, at) => add(edit part.total(times[at]), at),
-    (edit all, take part) => {
-      for at, start in part.starts { join(edit all.total(start), part.totals[at]) }
-    },
-  )
-
-  groups.in_order()
-}
+internal fn part_count(size: Size) -> PartCount { (size / min_part_size).clamp(1, max_parts) }
 
 // How many of the times are in each period, earliest first. A period that has none is left out.
 pub fn count_by(times: [DateTime], unit: Unit) -> List<Group<Int>> {
-  if min_tally_size <= times.size <= max_tally_size and tally_by(times, unit) is some(groups) {
-    return groups
-  }
+  if times.size >= min_tally_size and tally_by(times, unit) is some(groups) { return groups }
 
   var counts = Groups.new(unit, 0)
   for time in times { counts.total(time) += 1 }
@@ -55,23 +32,27 @@ const max_tally_slots = 1 << 20
 fn tally_by(times: [DateTime], unit: Unit) -> List<Group<Int>>? {
   shift = shift_of(unit)
   max_slots = min(4 * times.size, max_tally_slots)
-  parts = times.chunks(times.size.ceil_div(part_count(times.size))).list()
-  var tallies = List<Window>()
-  for found in take parallel.map(parts, part => tally(part, shift, max_slots)) {
-    tallies.push(try found)
+  parts = part_count(times.size)
+  part_size = times.size / parts + 1
+  found = parallel.filled_by(parts, n => tally(times.chunk_up_to(n, part_size), shift, max_slots))
+
+  var first: Size = 1 << 40, end = 0
+  for part in found {
+    counts = try part
+    (first, end) = (min(first, counts.first), max(end, counts.first + counts.slots.size))
   }
 
-  first = try tallies.map(tally => tally.first).min()
-  end = try tallies.map(tally => tally.first + tally.slots.size).max()
   if end - first > max_parts * max_slots { return none }
 
   var groups = List<Group<Int>>()
   for key in first..end {
-    count = tallies.sum(tally => Int(tally.slot(key) else 0))
-    if count == 0 { continue }
+    invariant every group in groups { 0 <= group.total <= (key - first) << 34 }
+
+    count = count_at(found, key)
+    if count <= 0 { continue }
 
     // A week's days are counted apart, and come one after another.
-    start = (DateTime.from_word(key << shift) catch _ { return none }).truncate(unit)
+    start = (try time_of(key, shift)).truncate(unit)
     if edit groups.last() is some(last) and last.start == start {
       last.total += count
     } else {
@@ -82,14 +63,39 @@ fn tally_by(times: [DateTime], unit: Unit) -> List<Group<Int>>? {
   groups
 }
 
+inline fn count_at(tallies: [Window?], key: Size) -> Int {
+  proved require tallies.size <= max_parts
+
+  claim result <= max_parts << 31
+
+  var count = 0
+  for at, found in tallies {
+    invariant -(at << 31) <= count <= at << 31
+
+    if found is some(tally) { count += tally.slots.get(key - tally.first) else 0 }
+  }
+
+  count
+}
+
+fn time_of(key: Int, shift: Shift) -> DateTime? {
+  DateTime.from_word(try key.checked_mul(1 << shift)) catch _ { return none }
+}
+
 // In a log, each time adds to the count that the one before did, and has to wait for it. So the
 // list is read as four columns, a row at a time, which also keeps more of it on its way from
 // memory.
 fn tally(times: [DateTime], shift: Shift, max_slots: Size) -> Window? {
+  if times.size > max_tally_size { return none }
+
   var counts = Window(0), row: Size = 0
   height = times.size / 4
   while row < height {
+    invariant row <= height, counts.blank == 0, are_at_most(counts.slots, 4 * row)
+
     for column in 0..4 {
+      invariant counts.blank == 0, are_at_most(counts.slots, 4 * row + column)
+
       if not add_one(edit counts, times[column * height + row].word >> shift, max_slots) {
         return none
       }
@@ -98,7 +104,9 @@ fn tally(times: [DateTime], shift: Shift, max_slots: Size) -> Window? {
     row = add_rows(times, row + 1, shift, counts.first, edit counts.all_slots())
   }
 
-  for time in times[4 * height..] {
+  for at, time in times[4 * height..] {
+    invariant counts.blank == 0, are_at_most(counts.slots, 4 * height + at)
+
     if not add_one(edit counts, time.word >> shift, max_slots) { return none }
   }
 
@@ -107,24 +115,38 @@ fn tally(times: [DateTime], shift: Shift, max_slots: Size) -> Window? {
 
 // Counts rows until one has a time with no slot, and returns that row.
 fn add_rows(times: [DateTime], from: Size, shift: Shift, first: Key, edit counts: [i32]) -> Size {
+  proved require times.size <= max_tally_size, from <= times.size / 4, are_at_most(counts, 4 * from)
+
+  claim result <= times.size / 4, are_at_most(counts, 4 * result)
+
   height = times.size / 4
   for row in from..height {
+    invariant are_at_most(counts, 4 * row)
+
     var slots = [0; 4]
     for column in 0..4 {
       slots[column] = (times[column * height + row].word >> shift) - first
       if not (0 <= slots[column] < counts.size) { return row }
     }
 
-    for slot in slots { counts[slot] += 1 }
+    for column, slot in slots {
+      invariant are_at_most(counts, 4 * row + column)
+
+      counts[slot] += 1
+    }
   }
 
   height
 }
 
 // Returns false if there's no room for the key.
-fn add_one(edit counts: Window, key: Key, max_slots: Size) -> Bool {
+inline fn add_one(edit counts: Window, key: Key, max_slots: Size) -> Bool {
   counts.try_to_cover(key, max_slots)
   edit count = counts.slot(key) else return false
   count += 1
   true
+}
+
+spec fn are_at_most(counts: [i32], limit: Int) -> Bool {
+  every count in counts { count <= limit }
 }

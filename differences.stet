@@ -10,7 +10,7 @@ const unix_epoch = 719_162 * micros_per_day
 
 // The exact time from `start` to this one, which is negative if this one is earlier.
 pub inline fn DateTime.since(self, start: DateTime) -> Duration {
-  tested claim result.micros() == elapsed(self) - elapsed(start)
+  claim result.micros() == elapsed(self) - elapsed(start)
   claim never allocates
 
   (@micros() - start.micros()) * 1us
@@ -41,7 +41,7 @@ inline fn DateTime.minute_number(self) -> Int { (@day_number() * 24 + @hour()) *
 
 // The microseconds since 0001-01-01T00:00:00.
 inline fn DateTime.micros(self) -> Int {
-  tested claim result == elapsed(self)
+  claim result == elapsed(self)
 
   // The clock's bits count a minute as 64 seconds and an hour as 64 minutes, so the extra comes
   // off.
@@ -52,15 +52,15 @@ inline fn DateTime.micros(self) -> Int {
 
 // The Moment at which a clock in UTC shows this time. Its `micros()` and `seconds()` are Unix time.
 pub inline fn DateTime.moment(self) -> Moment {
-  tested claim result.micros() == elapsed(self) - 62_135_596_800_000_000
+  claim result.micros() == elapsed(self) - 62_135_596_800_000_000
 
   Moment.epoch() + (@micros() - unix_epoch) * 1us
 }
 
 // What a clock in UTC shows at a Moment, such as `Clock.now()` or `Moment.from_seconds(n)`.
 pub inline fn DateTime.from_moment(moment: Moment) -> DateTime fails Problem {
-  tested claim succeeds == is_in_range(moment.micros() + 62_135_596_800_000_000)
-  tested claim if succeeds { result.moment() == moment }
+  claim succeeds == is_in_range(moment.micros() + 62_135_596_800_000_000)
+  claim if succeeds { result.moment() == moment }
   claim never allocates
 
   micros = moment.micros() + unix_epoch

@@ -4,8 +4,8 @@ part of dateword
 
 // The time that's `duration` later, or earlier if that's negative.
 pub inline fn DateTime.plus(self, duration: Duration) -> DateTime fails Problem {
-  tested claim succeeds == is_in_range(elapsed(self) + duration.micros())
-  tested claim if succeeds { elapsed(result) == elapsed(self) + duration.micros() }
+  claim succeeds == is_in_range(elapsed(self) + duration.micros())
+  claim if succeeds { elapsed(result) == elapsed(self) + duration.micros() }
   claim never allocates
 
   micros = duration.micros()
@@ -20,8 +20,8 @@ pub inline fn DateTime.plus(self, duration: Duration) -> DateTime fails Problem 
 }
 
 pub inline fn DateTime.minus(self, duration: Duration) -> DateTime fails Problem {
-  tested claim succeeds == is_in_range(elapsed(self) - duration.micros())
-  tested claim if succeeds { elapsed(result) == elapsed(self) - duration.micros() }
+  claim succeeds == is_in_range(elapsed(self) - duration.micros())
+  claim if succeeds { elapsed(result) == elapsed(self) - duration.micros() }
   claim never allocates
 
   @plus(-duration)
@@ -29,14 +29,14 @@ pub inline fn DateTime.minus(self, duration: Duration) -> DateTime fails Problem
 
 // The same time of day, `count` days later, or earlier if that's negative.
 pub inline fn DateTime.plus_days(self, count: Int) -> DateTime fails Problem {
-  tested claim succeeds == is_in_range(elapsed(self) + count * 86_400_000_000)
-  tested claim if succeeds { elapsed(result) == elapsed(self) + count * 86_400_000_000 }
+  claim succeeds == is_in_range(elapsed(self) + count * 86_400_000_000)
+  claim if succeeds { elapsed(result) == elapsed(self) + count * 86_400_000_000 }
   claim never allocates
 
   if 0 <= count <= almanac.max_days_later {
-    word = almanac.days_later(@word, count) + layout.time_bits(@word)
-    if not layout.has_valid_year(word) { fail :year_out_of_range }
-    return DateTime { word }
+    date = almanac.days_later(@word, count)
+    if not layout.has_valid_year(date) { fail :year_out_of_range }
+    return @on_date(date)
   }
 
   number = @day_number()
@@ -49,8 +49,8 @@ inline fn DateTime.ripple(self, step: Word, is_backward: Bool) -> DateTime fails
 
   spec target = elapsed(self) + if is_backward { -step_micros(step) } else { step_micros(step) }
 
-  tested claim succeeds == is_in_range(target)
-  tested claim if succeeds { elapsed(result) == target }
+  claim succeeds == is_in_range(target)
+  claim if succeeds { elapsed(result) == target }
 
   word = if is_backward {
     carries.subtract(@word, step, almanac.previous_month_length(@word))

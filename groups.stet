@@ -17,8 +17,8 @@ pub type Groups<Total: Owned + Copy> {
   index: PeriodIndex,
 
   // These are apart so that more totals fit in the processor's cache.
-  starts: List<DateTime> = [],
-  totals: List<Total> = [],
+  internal readonly starts: List<DateTime> = [],
+  internal readonly totals: List<Total> = [],
 }
   claim @starts.size == @totals.size
 
@@ -41,7 +41,7 @@ pub fn Groups.in_order(self) -> List<Group<Total>> {
 }
 
 inline fn Groups.position(edit self, time: DateTime) -> Size {
-  tested claim result < @totals.size, @at_most_added_to(old self)
+  claim result < @totals.size, @at_most_added_to(old self)
 
   near = @index.in_window(time.word)
   if 0 <= near < @totals.size { return near }
@@ -55,9 +55,11 @@ inline fn Groups.position(edit self, time: DateTime) -> Size {
 }
 
 fn Groups.find_or_add(edit self, time: DateTime) -> Size {
-  tested claim result < @totals.size, @at_most_added_to(old self)
+  claim result < @totals.size, @at_most_added_to(old self)
 
   start = time.truncate(@unit)
+
+  // The index only holds positions that it was given, so none is past a new period's.
   position = min(@index.get_or_put(start.word, @totals.size), @totals.size)
   if position == @totals.size {
     @starts.push(start)

@@ -46,6 +46,16 @@ pub inline fn pack_date(y: Int, m: Int, d: Int) -> Word {
   (y << year_shift) + (month_bits << month_shift) + ((d - 1) << day_shift)
 }
 
+// An earlier day of the same month, at the same time.
+pub inline fn days_earlier(word: InRange, days: Int) -> Int {
+  proved require 0 <= days < day(word)
+
+  claim has_valid_year(result), day(result) == day(word) - days
+  claim result >> month_shift == word >> month_shift, time_bits(result) == time_bits(word)
+
+  word - (days << day_shift)
+}
+
 // The bits below the day.
 pub inline fn pack_time(h: Int, m: Int, s: Int, us: Int) -> Word {
   require 0 <= h < 24, 0 <= m < 60, 0 <= s < 60, 0 <= us < 1_000_000

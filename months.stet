@@ -7,27 +7,27 @@ part of dateword
 pub inline fn DateTime.plus_months(self, months: Int) -> DateTime fails Problem {
   spec target = @year() * 12 + @month() - 1 + months
 
-  tested claim succeeds == (1 <= target / 12 <= 9999)
-  tested claim if succeeds { is_moved_to(result, self, target / 12, target % 12 + 1) }
+  claim succeeds == (1 <= target / 12 <= 9999)
+  claim if succeeds { is_moved_to(result, self, target / 12, target % 12 + 1) }
   claim never allocates
 
   if not (-12 * max_year < months < 12 * max_year) { fail :year_out_of_range }
 
-  // The month in the quarter has a bias of 1, which it keeps if it carries (carries.stet).
-  (quarters, rest) = (months.floor_div(3), months.floor_mod(3))
-  carry = (layout.month_in_quarter(@word) + rest + 1) >> 2
-  step = 4 * quarters + rest + carry
-  moved = @word + (step << layout.month_shift)
-  if not (layout.has_valid_year(moved)) { fail :year_out_of_range }
+  moved = carries.add_months(@word, months)
+  if not layout.has_valid_year(moved) { fail :year_out_of_range }
+
+  prove carries.month_number(@word) == @year() * 12 + @month() - 1
+  prove layout.year(moved) * 12 + layout.month(moved) - 1 == target
+  prove layout.day(moved) == @day() and layout.time_bits(moved) == layout.time_bits(@word)
 
   excess = max(@day() - almanac.month_length(moved), 0)
-  DateTime { word: moved - (excess << layout.day_shift) }
+  DateTime { word: layout.days_earlier(moved, excess) }
 }
 
 // Twelve months for each year, so February 29 becomes February 28 in a common year.
 pub inline fn DateTime.plus_years(self, years: Int) -> DateTime fails Problem {
-  tested claim succeeds == (1 <= @year() + years <= 9999)
-  tested claim if succeeds {
+  claim succeeds == (1 <= @year() + years <= 9999)
+  claim if succeeds {
     result.year() == @year() + years and result.month() == @month()
   }
 

@@ -14,6 +14,7 @@ pub type PeriodIndex {
   shift: Shift,
   near: Window,
   near_count: Size = 0,  // How many of its slots are in use.
+  first_word: Word = 0,  // The first that was put in it.
   far_days: DayIndex,
   far_times: Map<Key, Size> = Map(),
 }
@@ -41,7 +42,7 @@ pub fn PeriodIndex.get_or_put(edit self, word: Word, new: Size) -> Size {
   @near.try_to_cover(key, @max_slots())
   if @near.slots.size == 1 and key != @near.first and not @far_times.has(key) {
     // The first time may be the stray one, so the window doesn't stay on it.
-    if Size.of(@near.slots[0]) is some(first) { _ = @get_or_put_far(@near.first << @shift, first) }
+    if Size.of(@near.slots[0]) is some(first) { _ = @get_or_put_far(@first_word, first) }
     @near = Window(-1)
     @near_count = 0
     @near.try_to_cover(key, 1)
@@ -51,7 +52,8 @@ pub fn PeriodIndex.get_or_put(edit self, word: Word, new: Size) -> Size {
     // The window may have widened over something in the Map.
     position = @far_times.get(key) else new
     slot = i32.of(position) else -1
-    @near_count += 1
+    if @near_count == 0 { @first_word = word }
+    @near_count = @near_count.plus_capped(1)
     return position
   }
 
@@ -66,6 +68,6 @@ inline fn PeriodIndex.get_or_put_far(edit self, word: Word, new: Size) -> Size {
 
 // The window may have 16 slots for each that's in use, and at first enough for 32 years of days, or
 // a month of hours.
-fn PeriodIndex.max_slots(self) -> Size {
+fn PeriodIndex.max_slots(self) -> Int {
   16 * @near_count + if @shift < layout.day_shift { 1 << 10 } else { 1 << 14 }
 }

@@ -18,8 +18,8 @@ table shift_of(unit: Unit) -> Shift {
 
 // The first microsecond of the period that this time is in. It's one mask, for all but a week.
 pub inline fn DateTime.truncate(self, unit: Unit) -> DateTime {
-  tested claim if unit != :week { fields(result) == start_fields(self, unit) }
-  tested claim if unit == :week {
+  claim if unit != :week { fields(result) == start_fields(self, unit) }
+  claim if unit == :week {
     days(result) == days(self) - days(self) % 7 and since_midnight(result) == 0
   }
 
@@ -36,9 +36,19 @@ inline fn DateTime.day_number(self) -> Int { almanac.day_number(@word) }
 
 // The same time of day, on another day.
 inline fn DateTime.on_day(self, number: DayNumber) -> DateTime {
-  tested claim days(result) == number, since_midnight(result) == since_midnight(self)
+  claim days(result) == number, since_midnight(result) == since_midnight(self)
 
-  DateTime { word: almanac.date_of(number) + layout.time_bits(@word) }
+  @on_date(almanac.date_of(number))
+}
+
+inline fn DateTime.on_date(self, midnight: Int) -> DateTime {
+  proved require layout.has_valid_year(midnight), layout.has_valid_day(midnight)
+  proved require midnight % (1 << layout.day_shift) == 0
+
+  claim days(result) == almanac.days_passed(midnight),
+    since_midnight(result) == since_midnight(self)
+
+  DateTime { word: midnight + layout.time_bits(@word) }
 }
 
 spec fn start_fields(t: DateTime, unit: Unit) -> Fields {

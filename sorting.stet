@@ -22,16 +22,22 @@ fn sort_in_pieces(edit times: [DateTime], piece_size: Size) {
   // Bad pivots can only leave a piece that's too large, which is still sorted.
   var bounds: List<Int> = [0, times.size]
   for _ in 0..64 {
+    invariant are_bounds(bounds, times.size)
+
     cuts = parallel.map_parts(edit times, bounds, (_, edit piece) => if piece.size > piece_size {
       cut(edit piece)
     } else {
       0
     })
 
+    // Each cut is inside its piece, so the bounds stay in order.
+    prove every at, cut in cuts { 0 <= cut <= bounds[at + 1] - bounds[at] }
     if cuts.all(cut => cut == 0) { break }
 
     var finer: List<Int> = [0]
     for at, cut in cuts {
+      invariant are_bounds(finer, times.size), finer[finer.size - 1] <= bounds[at]
+
       if cut > 0 { finer.push(bounds[at] + cut) }
       finer.push(bounds[at + 1])
     }
@@ -40,6 +46,12 @@ fn sort_in_pieces(edit times: [DateTime], piece_size: Size) {
   }
 
   parallel.parts(edit times, bounds, (_, edit piece) => sort_piece(edit piece))
+}
+
+spec fn are_bounds(bounds: [Int], size: Int) -> Bool {
+  bounds.size > 0
+    and 0 <= bounds[0]
+    and every k in 1..bounds.size { 0 <= bounds[k - 1] <= bounds[k] <= size }
 }
 
 fn sort_piece(edit times: [DateTime]) {
@@ -81,6 +93,8 @@ fn try_to_sort_log(edit times: [DateTime], piece_size: Size) -> Bool {
 fn cut(edit times: [DateTime]) -> Size {
   require times.size > 0
 
+  claim result <= times.size
+
   pivot = List.filled_by(63, n => times[times.size * (2 * n + 1) / 126].word).sorted()[31]
   earlier = move_earlier_first(edit times, pivot)
   if earlier > 0 { return earlier }
@@ -91,6 +105,8 @@ fn cut(edit times: [DateTime]) -> Size {
 
 // Returns how many times have a word below the pivot.
 fn move_earlier_first(edit times: [DateTime], pivot: Int) -> Size {
+  claim result <= times.size
+
   var count: Size = 0, end = times.size
   while count < end and times[count].word < pivot { count += 1 }
   while count < end and times[end - 1].word >= pivot { end -= 1 }

@@ -5,7 +5,7 @@
 pub type Key = Int where 0 <= it < 1 << 40
 
 pub type Window {
-  blank: i32,  // What a new slot holds.
+  pub readonly blank: i32,  // What a new slot holds.
   pub readonly first: Key = 0,
   pub readonly slots: List<i32> = [],
 }
@@ -17,7 +17,9 @@ pub fn Window.slot(self, key: Key) -> edit i32? { @slots.get(key - @first) }
 pub fn Window.all_slots(self) -> edit [i32] { @slots[..] }
 
 // Widens the range to include a key, unless that takes more than `max_size` slots.
-pub fn Window.try_to_cover(edit self, key: Key, max_size: Size) {
+pub fn Window.try_to_cover(edit self, key: Key, max_size: Int) {
+  claim @blank == old @blank, every slot in @slots { slot == @blank or (old @slots).has(slot) }
+
   if @slots.is_empty() { @first = key }
   if 0 <= key - @first < @slots.size { return }
 

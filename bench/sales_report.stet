@@ -3,8 +3,9 @@
 //
 // Checksums go to standard output, so that two builds can be compared, and each part's best time
 // goes to standard error. An argument sets another number of orders.
-import dateword { DateTime, Unit, count_by, sort_times, total_by }
+import dateword { DateTime, Unit, count_by, sort_times }
 import random
+import dateword/totals { total_by }
 
 const repeats = 5
 const units = [Unit.day, :week, :quarter, :month, :hour]

@@ -1,5 +1,6 @@
-import dateword { DateTime, Group, Groups, Unit, count_by, total_by }
+import dateword { DateTime, Group, Groups, Unit, count_by }
 import random
+import dateword/totals { total_by }
 import ./model { Plain, Sample }
 
 test "times in any order are counted by period, earliest first" {
