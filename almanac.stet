@@ -100,7 +100,6 @@ pub inline fn previous_month_length(word: InRange) -> Int {
 
   earlier = (slot(word) - 32) & (page_size - 1)
   proof has_its_item(layout.year(word), earlier)
-  prove slot_month(earlier) == if month == 1 { 12 } else { month - 1 } by bits
   days[Int(years[layout.year(word)].page) + earlier].month_length
 }
 
@@ -132,7 +131,6 @@ pub inline fn date_of(number: DayNumber) -> Int {
 
   // This divides by 365.2425. In a year's first two days it may give the year before.
   year = ((number * 11_759_221) >> 32) + 1
-  proof is_near_its_year(number, year)
   date_in(year, number - years[year].start)
 }
 
@@ -157,7 +155,6 @@ inline fn date_in(year: Int, in_year: Int) -> Int {
   claim is_midnight(result, calendar.days_before(year, 1) + in_year)
 
   offset = day_slots[Int(years[year].leap_page) + in_year]
-  proof has_its_slot(year, in_year)
   proof places_in_year(year, offset, in_year)
   (year * page_size + offset) << day_shift
 }

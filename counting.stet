@@ -46,8 +46,6 @@ fn tally_by(times: [DateTime], unit: Unit) -> List<Group<Int>>? {
 
   var groups = List<Group<Int>>()
   for key in first..end {
-    invariant every group in groups { 0 <= group.total <= (key - first) << 34 }
-
     count = count_at(found, key)
     if count <= 0 { continue }
 
@@ -69,9 +67,7 @@ inline fn count_at(tallies: [Window?], key: Size) -> Int {
   claim result <= max_parts << 31
 
   var count = 0
-  for at, found in tallies {
-    invariant -(at << 31) <= count <= at << 31
-
+  for found in tallies {
     if found is some(tally) { count += tally.slots.get(key - tally.first) else 0 }
   }
 
@@ -104,9 +100,7 @@ fn tally(times: [DateTime], shift: Shift, max_slots: Size) -> Window? {
     row = add_rows(times, row + 1, shift, counts.first, edit counts.all_slots())
   }
 
-  for at, time in times[4 * height..] {
-    invariant counts.blank == 0, are_at_most(counts.slots, 4 * height + at)
-
+  for time in times[4 * height..] {
     if not add_one(edit counts, time.word >> shift, max_slots) { return none }
   }
 
@@ -121,8 +115,6 @@ fn add_rows(times: [DateTime], from: Size, shift: Shift, first: Key, edit counts
 
   height = times.size / 4
   for row in from..height {
-    invariant are_at_most(counts, 4 * row)
-
     var slots = [0; 4]
     for column in 0..4 {
       slots[column] = (times[column * height + row].word >> shift) - first

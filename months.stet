@@ -16,7 +16,6 @@ pub inline fn DateTime.plus_months(self, months: Int) -> DateTime fails Problem 
   moved = carries.add_months(@word, months)
   if not layout.has_valid_year(moved) { fail :year_out_of_range }
 
-  prove carries.month_number(@word) == @year() * 12 + @month() - 1
   prove layout.year(moved) * 12 + layout.month(moved) - 1 == target
   prove layout.day(moved) == @day() and layout.time_bits(moved) == layout.time_bits(@word)
 

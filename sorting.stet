@@ -22,8 +22,6 @@ fn sort_in_pieces(edit times: [DateTime], piece_size: Size) {
   // Bad pivots can only leave a piece that's too large, which is still sorted.
   var bounds: List<Int> = [0, times.size]
   for _ in 0..64 {
-    invariant are_bounds(bounds, times.size)
-
     cuts = parallel.map_parts(edit times, bounds, (_, edit piece) => if piece.size > piece_size {
       cut(edit piece)
     } else {

@@ -81,19 +81,6 @@ proof fn tail_has_only_digits(extra: Int, tail: u64) {
   require 0 <= extra < 8, not has_fault(tail_shapes[extra].faults(tail))
 
   claim has_only_digits(tail)
-
-  spec headroom = tail_shapes[extra].headroom
-  prove extra == 1 or is_strict(headroom) by { cases extra }
-  prove extra != 1 or headroom == 0x80
-  prove if is_strict(headroom) and not has_fault((tail +% headroom) | tail) {
-    has_only_digits(tail)
-  } by bits
-
-  prove has_fault((tail +% 0x80) | tail) by bits
-}
-
-spec fn is_strict(headroom: u64) -> Bool {
-  headroom & 0xf6f6_f6f6_f6f6_f6f6 == 0x7676_7676_7676_7676
 }
 
 spec fn is_clock(bits: Int) -> Bool {

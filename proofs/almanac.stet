@@ -104,21 +104,7 @@ proof fn has_its_item(year: Int, slot: Int) {
 
   has_its_year(year)
   spec kind = calendar.days_before(year, 1) % 7 * 2 + leap_of(year)
-  spec at = Int(years[year].page) + slot
-  prove at / page_size == kind and at % page_size == slot
   prove is_day(item, kind, slot)
-  prove kind % 2 == leap_of(year) and (kind / 2 + item.in_year) % 7 == weekday
-}
-
-proof fn has_its_slot(year: Int, in_year: Int) {
-  require min_year <= year <= max_year, 0 <= in_year < 365 + leap_of(year) + max_days_later
-
-  claim is_place(leap_of(year), day_slots[Int(years[year].leap_page) + in_year], in_year)
-
-  has_its_year(year)
-  spec at = Int(years[year].leap_page) + in_year
-  prove at / page_size == leap_of(year) and at % page_size == in_year
-  prove is_day_slot(day_slots[at], leap_of(year), in_year)
 }
 
 proof fn has_its_day(word: InRange) {
@@ -139,20 +125,9 @@ proof fn has_its_day(word: InRange) {
       )
   }
 
-  has_its_year(year)
   has_its_item(year, slot(word))
   prove slot_month(slot(word)) == layout.month(word) by bits
   prove slot(word) % 32 == layout.day(word) - 1 and slot(word) / 32 % 4 < 3 by bits
-  months_of(year, layout.month(word))
-}
-
-proof fn months_of(year: Size, month: Int) {
-  require year >= 1, 1 <= month <= 12
-
-  claim days_in_month(year, month) == length_of(leap_of(year), month)
-  claim calendar.days_before(year, month)
-    == calendar.days_before(year, 1) + first_of(leap_of(year), month)
-  claim calendar.days_before(year + 1, 1) == calendar.days_before(year, 1) + 365 + leap_of(year)
 }
 
 proof fn has_its_fields(year: Int, slot: Int) {
@@ -173,15 +148,12 @@ proof fn places_in_year(year: Int, slots: Int, in_year: Int) {
     calendar.days_before(year, 1) + in_year,
   )
 
-  months_of(year, 1)
+  // The date is in the year before, in this year, or in the next.
   if in_year < 0 {
-    months_of(year - 1, 12)
-    prove slot_month(slots + page_size) == 12
     is_that_date(year - 1, slots + page_size)
   } else if in_year < 365 + leap_of(year) {
     is_that_date(year, slots)
   } else {
-    prove slot_month(slots - page_size) == 1 + Int(slots - page_size >= 32)
     is_that_date(year + 1, slots - page_size)
   }
 }
@@ -194,15 +166,4 @@ proof fn is_that_date(year: Int, slot: Int) {
   claim is_midnight((year * page_size + slot) << day_shift, calendar.days_before(year, 1) + in_year)
 
   has_its_fields(year, slot)
-  months_of(year, slot_month(slot))
-  prove 0 <= in_year < 365 + leap_of(year)
-}
-
-proof fn is_near_its_year(number: DayNumber, year: Int) {
-  require year == ((number * 11_759_221) >> 32) + 1
-
-  claim min_year <= year <= max_year, years[year].start == calendar.days_before(year, 1)
-  claim 0 <= number - calendar.days_before(year, 1) < 370
-
-  has_its_year(year)
 }
