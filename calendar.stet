@@ -100,3 +100,12 @@ pub proof fn months_follow_on(year: Size, month: Int) {
 
   claim next == days_before(year, month) + days_in_month(year, month)
 }
+
+// Every day of a month is before any later month starts.
+pub proof fn dates_follow_on(year: Size, month: Int, day: Int, later_year: Size, later_month: Int) {
+  require year >= 1, 1 <= month <= 12, day <= days_in_month(year, month), 1 <= later_month <= 12
+
+  claim if (year, month) < (later_year, later_month) {
+    days_before(year, month) + day <= days_before(later_year, later_month)
+  }
+}

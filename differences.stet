@@ -87,4 +87,15 @@ spec fn is_in_range(micros: Int) -> Bool {
 
 pub proof fn a_smaller_word_is_an_earlier_time(a: DateTime, b: DateTime) {
   claim (a.word() < b.word()) == (elapsed(a) < elapsed(b))
+
+  // Time order is the fields' order, which is integer order.
+  integer_order_is_time_order(a, b)
+  earlier_fields_are_an_earlier_time(a, b)
+  earlier_fields_are_an_earlier_time(b, a)
+}
+
+proof fn earlier_fields_are_an_earlier_time(a: DateTime, b: DateTime) {
+  claim if fields(a) < fields(b) { elapsed(a) < elapsed(b) }
+
+  calendar.dates_follow_on(a.year(), a.month(), a.day(), b.year(), b.month())
 }

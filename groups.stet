@@ -47,28 +47,23 @@ inline fn Groups.position(edit self, time: DateTime) -> Size {
   if 0 <= near < @totals.size { return near }
   far = @index.in_pages(time.word)
   if far < @totals.size { return far }
-  position = @find_or_add(time)
+  known = look_up(edit @index, time, @unit, @totals.size)
+  if known < @totals.size { return known }
 
-  // This is proved, and spelled out so that the index in `total` is known to be safe in any caller.
-  if position >= @totals.size { never }
-  position
+  // Adding here, and not in `look_up`, makes the index in `total` plainly safe for any type of
+  // total.
+  @starts.push(time.truncate(@unit))
+  @totals.push(@empty)
+  @totals.size - 1
 }
 
-fn Groups.find_or_add(edit self, time: DateTime) -> Size {
-  claim result < @totals.size, @at_most_added_to(old self)
-
-  start = time.truncate(@unit)
-
-  // The index only holds positions that it was given, so none is past a new period's.
-  position = min(@index.get_or_put(start.word, @totals.size), @totals.size)
-  if position == @totals.size {
-    @starts.push(start)
-    @totals.push(@empty)
-  }
+// The position of a time's period, which becomes `new` if it has none.
+fn look_up(edit index: PeriodIndex, time: DateTime, unit: Unit, new: Size) -> Size {
+  if unit != :week { return index.get_or_put(time.word, new) }
 
   // Each of a week's days has its own place in the index, so its Monday is only worked out once.
-  if @unit == :week { _ = @index.get_or_put(time.word, position) }
-  position
+  monday = index.get_or_put(time.truncate(:week).word, new)
+  index.get_or_put(time.word, monday)
 }
 
 // Whether the totals are as they were, apart from any new ones, which are empty.
