@@ -1,6 +1,8 @@
-// Groups ten million times in a built program, and checks every count against std's calendar.
-import dateword { DateTime, Unit, count_by }
+// Groups ten million times in a built program, on every core, and checks every count against std's
+// calendar. Then it sorts them, from any order and from nearly the right one, and prints them.
+import dateword { DateTime, Unit, count_by, sort_times }
 import time
+import dateword/totals { total_by }
 
 const day_count = 4000
 const per_day = 2500
@@ -17,7 +19,7 @@ fn main() {
   // 7,919 is prime, so stepping by it visits every time once, out of order.
   size = day_count * per_day
   first = DateTime(2016, 1, 1)
-  times = List.filled_by(size, n => first.plus(24h / per_day * (n * 7919 % size)))
+  var times = List.filled_by(size, n => first.plus(24h / per_day * (n * 7919 % size)))
 
   for unit in [Unit.day, :week, :quarter] {
     var expected = Map<Text, Int>()
@@ -30,5 +32,24 @@ fn main() {
     if found != expected.map((start, count) => (start, count)) {
       panic("the counts by {unit} are wrong")
     }
+
+    totals =
+      total_by(times, unit, 0, (edit sum, _) => { sum += 1 }, (edit sum, more) => { sum += more })
+    if totals != count_by(times, unit) { panic("the totals by {unit} are wrong") }
+  }
+
+  in_order = List.filled_by(size, n => first.plus(24h / per_day * n))
+  sort_times(edit times)
+  if times != in_order { panic("the shuffled times weren't sorted") }
+
+  for at in 0..size - 7 by 7 { times[at..at + 7].reverse() }
+  sort_times(edit times)
+  if times != in_order { panic("the logged times weren't sorted") }
+
+  var text = ""
+  for t in times {
+    text.clear()
+    t.add_to(edit text)
+    if DateTime.parse(text) != t { panic("{text} doesn't read back") }
   }
 }
