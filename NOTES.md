@@ -21,4 +21,5 @@
 - A month's last day isn't sticky: February 28 plus one month is March 28.
 - `months_since` is the most months that `plus_months` can go from the start toward the time without passing it, so January 31 to February 28 is one month.
 - A period with no values has no group. `Groups.total` adds its period even if the total is only read.
+- `total_by` splits a list of 131,072 times or more into two to four parts, by its size alone, so a total of floats is the same on every machine. It joins them in order.
 - The layout of the word never changes, since users store it.

@@ -30,7 +30,9 @@ demo/main.stet is a longer example, which also handles bad input. Build and run 
 | `DateTime(year, month, day, …)` | A time. The hour, minute, second and microsecond default to 0. |
 | `DateTime.parse(text)` | Reads `2024-02-29`, with an optional `T13:45`, `T13:45:59` or `T13:45:59.25`. A space can replace the T. |
 | `"{t}"`, `date_text()`, `ascii()` | ISO 8601 text, just the date, or all 26 characters in an array. JSON uses the first. |
-| `word()`, `DateTime.from_word(n)` | The integer, and back. `times.sort_by_int(t => t.word())` is a fast sort. |
+| `add_to(edit text)` | Appends `"{t}"` to a Text. It's the fast way to print many times. |
+| `word()`, `DateTime.from_word(n)` | The integer, and back. `orders.sort_by_int(o => o.placed.word())` is a fast sort of records. |
+| `sort_times(edit times)` | Sorts a list of times in place, and is faster still. |
 | `moment()`, `DateTime.from_moment(m)` | Unix time, and back, taking the fields as UTC. |
 | `year()` to `microsecond()`, `quarter()`, `weekday()` | A field. Monday is 1. |
 | `truncate(unit)` | The start of the `:year`, `:quarter`, `:month`, `:week`, `:day`, `:hour`, `:minute` or `:second`. Weeks start on Monday. |
@@ -41,6 +43,17 @@ demo/main.stet is a longer example, which also handles bad input. Build and run 
 | `periods_since(start, unit)` | How many periods later a time's is. From 23:59 to 00:01 is one day. |
 | `count_by(times, unit)` | The number of times in each period, earliest first. |
 | `Groups.new(unit, empty)`, `total(time)`, `in_order()` | A total of your own for each period. The times can come in any order. |
+| `total_by(times, unit, empty, add, join)` | The same totals for a whole list at once, earliest first. |
+
+`count_by`, `total_by` and `sort_times` share a long list among several cores. `total_by` is in a module of its own. `add` gets a position in `times`, and `join` adds up two parts' totals, each of which started as `empty`:
+
+```stet
+import local/dateword/totals { total_by }
+
+weeks = total_by(times, :week, 0, (edit sum, at) => { sum += cents[at] }, (edit sum, more) => {
+  sum += more
+})
+```
 
 A call that can't give a real time fails with a `Problem`: `:impossible_date`, `:impossible_time`, `:year_out_of_range`, `:malformed` (which includes a time zone) or `:too_precise` (finer than a microsecond).
 
@@ -48,20 +61,26 @@ A call that can't give a real time fails with a `Problem`: `:impossible_date`, `
     bits   59-46   45-44     43-42              41-37   36-32   31-26    25-20    19-0
     field  year    quarter   month in quarter   day     hour    minute   second   microsecond
 
-All but the year count from 0. A duration of under 28 days is added in one addition, with the fields biased so that the carries ripple (carries.stet). A longer one moves its whole days by a day number first.
+All but the year count from 0. A duration of under 28 days is added in one addition, with the fields biased so that the carries ripple (carries.stet). A longer one moves its whole days first. A date's day number, its Monday and its month's length come from tables that its bits index (almanac.stet).
 
 ## Speed
-These are for ten million times in random order over ten years, on one core of a shared Xeon, where runs vary by a factor of two. To measure your own, run `stet build bench/main.stet -o tmp/bench && tmp/bench`.
+These are for ten million times in random order over ten years, on a shared Xeon with four cores, where runs vary by half. To measure your own, run `stet build bench/main.stet -o tmp/bench && tmp/bench`. bench/sales_report.stet times a whole report, from parsing to printing, which takes about 0.6 s.
 
-| Job | Time |
-|-|-:|
-| Count by day, week or quarter | 45 ms |
-| Count by hour | 350 ms |
-| Truncate to a quarter, or a week | 15 ms, 100 ms |
-| Add 90 minutes, a month, or 1000 hours | 80 ms, 60 ms, 300 ms |
-| Parse, or print | 160 ms, 200 ms |
+| Job | One core | Four cores |
+|-|-:|-:|
+| `count_by` day, week or quarter | 14 ms | 4 ms |
+| `count_by` hour | 22 ms | 10 ms |
+| Total a record by day, week or quarter, in `Groups` or by `total_by` | 35 ms | 11 ms |
+| The same by hour | 90 ms | 45 ms |
+| `sort_times`, and the same when they're nearly in order | 200 ms, 80 ms | 80 ms, 23 ms |
+| Truncate to a quarter, or a week | 6 ms, 14 ms | |
+| Add 90 minutes, a month, or 1000 hours | 30 ms, 30 ms, 70 ms | |
+| Parse | 90 ms | |
+| Print by `add_to`, or by `"{t}"` | 65 ms, 330 ms | |
 
-Grouping allocates for a new period, or a new day of a week, and not for a value. The worst case, with the times spread over all 9,999 years, takes about 1.5 s by day, for 3.4 million groups.
+Grouping allocates for a new period, or a new day of a week, and not for a value. It's quickest when the periods are close together. The worst case, with the times spread over all 9,999 years, takes about 1.2 s by day, for 3.4 million groups. `sort_times` normally needs about 2 MB for each core, and the times above are with AVX-512.
+
+The tables add about 170 KB to a program, and a call that can use several cores adds about 1 MB.
 
 ## What's proved
 - Every `DateTime` is a date and time that exists. `DateTime(…)` accepts exactly those and keeps their fields, and `from_word` accepts exactly their words.
@@ -71,10 +90,13 @@ Grouping allocates for a new period, or a new day of a week, and not for a value
 - Those five additions fail exactly when the result is outside the years 1 to 9999.
 - `truncate` gives the start of the period, for every unit.
 - `moment` is Unix time, and `from_moment` undoes it, failing only outside those years.
-- Nothing in the package panics, short of running out of memory. For `Groups`, that's proved with Int totals.
+- Nothing in the package panics, short of running out of memory. For `Groups`, that's proved with Int totals. `total_by` passes on a panic of your own `add` or `join`.
 - Making, parsing, truncating, adding, differences and `ascii` never allocate.
 
+The proofs rely on what the calendar's tables hold, which every build checks item by item.
+
 ## What's only tested
-- Parsing and printing: that they undo each other, and agree with a plain parser.
+- Parsing and printing: that they undo each other, and agree with a plain parser and a plain printer.
 - Grouping: the totals and their order, against a plain calendar and on ten million values, and that more values in the same periods take no more memory.
+- That `count_by` and `total_by` agree with `Groups`, and that `sort_times` agrees with `sorted`.
 - The answers of `weekday`, `months_since` and `periods_since`, and which `Problem` a failure has.
