@@ -26,9 +26,7 @@ pub inline fn DateTime.plus_months(self, months: Int) -> DateTime fails Problem 
 // Twelve months for each year, so February 29 becomes February 28 in a common year.
 pub inline fn DateTime.plus_years(self, years: Int) -> DateTime fails Problem {
   claim succeeds == (1 <= @year() + years <= 9999)
-  claim if succeeds {
-    result.year() == @year() + years and result.month() == @month()
-  }
+  claim if succeeds { is_moved_to(result, self, @year() + years, @month()) }
 
   @plus_months(years.checked_mul(12) else fail :year_out_of_range)
 }
