@@ -90,7 +90,7 @@ The tables add about 170 KB to a program, and a call that can use several cores 
 - Those five additions fail exactly when the result is outside the years 1 to 9999.
 - `truncate` gives the start of the period, for every unit.
 - `moment` is Unix time, and `from_moment` undoes it, failing only outside those years.
-- Nothing in the package panics, short of running out of memory. For `Groups`, that's proved with Int totals. `total_by` passes on a panic of your own `add` or `join`.
+- Nothing in the main module panics, short of running out of memory. For `Groups`, that's proved with Int totals. It leaves out `total_by`, which passes on a panic of your own `add` or `join`.
 - Making, parsing, truncating, adding, differences and `ascii` never allocate.
 
 The proofs rely on what the calendar's tables hold, which every build checks item by item.
