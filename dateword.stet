@@ -131,6 +131,10 @@ spec fn days(t: DateTime) -> Int { calendar.days_before(t.year(), t.month()) + t
 
 pub proof fn every_value_exists(time: DateTime) { claim exists(fields(time)) }
 
+pub proof fn a_quarter_is_three_months(time: DateTime) {
+  claim time.quarter() == (time.month() - 1) / 3 + 1
+}
+
 pub proof fn integer_order_is_time_order(a: DateTime, b: DateTime) {
   claim (a.word() < b.word()) == (fields(a) < fields(b))
   claim (a.word() == b.word()) == (fields(a) == fields(b))

@@ -19,6 +19,7 @@ pub inline fn DateTime.since(self, start: DateTime) -> Duration {
 // How many periods later this time's is than `start`'s. So from 23:59 to 00:01 is one day. It
 // numbers periods without gaps, which suits an index into an array of totals.
 pub inline fn DateTime.periods_since(self, start: DateTime, unit: Unit) -> Int {
+  claim result == periods_passed(self, unit) - periods_passed(start, unit)
   claim never allocates
 
   @period_number(unit) - start.period_number(unit)
@@ -79,6 +80,21 @@ inline fn pack_micros(micros: Int) -> Word {
 
 // The microseconds since 0001-01-01T00:00:00, for claims.
 spec fn elapsed(t: DateTime) -> Int { days(t) * 86_400_000_000 + since_midnight(t) }
+
+// The whole periods since 0001-01-01T00:00:00, which starts one of every kind.
+spec fn periods_passed(t: DateTime, unit: Unit) -> Int {
+  months = (t.year() - 1) * 12 + t.month() - 1
+  match unit {
+    :year => months / 12
+    :quarter => months / 3
+    :month => months
+    :week => elapsed(t) / 604_800_000_000
+    :day => elapsed(t) / 86_400_000_000
+    :hour => elapsed(t) / 3_600_000_000
+    :minute => elapsed(t) / 60_000_000
+    :second => elapsed(t) / 1_000_000
+  }
+}
 
 // Whether a time that's this many microseconds after 0001-01-01T00:00:00 is in the years 1 to 9999.
 spec fn is_in_range(micros: Int) -> Bool {

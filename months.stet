@@ -27,6 +27,7 @@ pub inline fn DateTime.plus_months(self, months: Int) -> DateTime fails Problem 
 pub inline fn DateTime.plus_years(self, years: Int) -> DateTime fails Problem {
   claim succeeds == (1 <= @year() + years <= 9999)
   claim if succeeds { is_moved_to(result, self, @year() + years, @month()) }
+  claim never allocates
 
   @plus_months(years.checked_mul(12) else fail :year_out_of_range)
 }
@@ -34,6 +35,16 @@ pub inline fn DateTime.plus_years(self, years: Int) -> DateTime fails Problem {
 // The whole months from `start` to this time: the most that `start.plus_months` can go toward it
 // without passing it. It's negative if this time is a month or more earlier.
 pub fn DateTime.months_since(self, start: DateTime) -> Int {
+  spec end = months_later(self, 0)
+
+  claim if start <= self {
+    result >= 0 and months_later(start, result) <= end < months_later(start, result + 1)
+  }
+
+  claim if self <= start {
+    result <= 0 and months_later(start, result - 1) < end <= months_later(start, result)
+  }
+
   claim never allocates
 
   months = @periods_since(start, :month)
@@ -41,6 +52,13 @@ pub fn DateTime.months_since(self, start: DateTime) -> Int {
   // Going that far lands in this time's month, so only the day and the time are left to compare.
   landing = (min(start.day(), almanac.month_length(@word)), layout.time_bits(start.word))
   here = (@day(), layout.time_bits(@word))
+  prove end == (@year() * 12 + @month() - 1, @day(), since_midnight(self))
+  prove months_later(start, months) == (end.0, landing.0, since_midnight(start))
+  prove (landing.1 < here.1) == (since_midnight(start) < since_midnight(self))
+  prove (landing.1 == here.1) == (since_midnight(start) == since_midnight(self))
+  proof integer_order_is_time_order(start, self)
+  prove (start < self) == ((0, start.day(), landing.1) < (months, @day(), here.1))
+  prove (start == self) == ((0, start.day(), landing.1) == (months, @day(), here.1))
   months - Int(months > 0 and landing > here) + Int(months < 0 and landing < here)
 }
 
@@ -48,4 +66,17 @@ pub fn DateTime.months_since(self, start: DateTime) -> Int {
 spec fn is_moved_to(moved: DateTime, t: DateTime, year: Int, month: Int) -> Bool {
   (moved.year(), moved.month(), moved.day()) == (year, month, min(t.day(), last_day(year, month)))
     and since_midnight(moved) == since_midnight(t)
+}
+
+// The month's number, the day and the time that are `months` after `t`. The year may be any.
+spec fn months_later(t: DateTime, months: Int) -> (Int, Int, Int) {
+  target = t.year() * 12 + t.month() - 1 + months
+  (target, min(t.day(), last_day(target / 12, target % 12 + 1)), since_midnight(t))
+}
+
+// `plus_months` goes where the claims on `months_since` suppose, and `months_since` undoes it.
+pub proof fn months_since_undoes_plus_months(start: DateTime, months: Int) {
+  claim if start.plus_months(months) returns end {
+    months_later(end, 0) == months_later(start, months) and end.months_since(start) == months
+  }
 }

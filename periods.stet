@@ -30,7 +30,16 @@ pub inline fn DateTime.truncate(self, unit: Unit) -> DateTime {
 }
 
 // From 1 for Monday to 7 for Sunday.
-pub inline fn DateTime.weekday(self) -> Int { @day_number() % 7 + 1 }
+pub inline fn DateTime.weekday(self) -> Int {
+  claim result == days(self) % 7 + 1
+
+  @day_number() % 7 + 1
+}
+
+// This ties the count of days to a weekday that anyone can look up.
+pub proof fn unix_time_began_on_a_thursday(t: DateTime) {
+  claim if (t.year(), t.month(), t.day()) == (1970, 1, 1) { t.weekday() == 4 }
+}
 
 inline fn DateTime.day_number(self) -> Int { almanac.day_number(@word) }
 
