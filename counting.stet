@@ -88,6 +88,7 @@ fn tally(times: [DateTime], shift: Shift, max_slots: Size) -> Window? {
   height = times.size / 4
   while row < height {
     invariant row <= height, counts.blank == 0, are_at_most(counts.slots, 4 * row)
+    decreases height - row
 
     for column in 0..4 {
       invariant counts.blank == 0, are_at_most(counts.slots, 4 * row + column)
@@ -97,7 +98,7 @@ fn tally(times: [DateTime], shift: Shift, max_slots: Size) -> Window? {
       }
     }
 
-    row = add_rows(times, row + 1, shift, counts.first, edit counts.all_slots())
+    row += 1 + add_rows(times, row + 1, shift, counts.first, edit counts.all_slots())
   }
 
   for time in times[4 * height..] {
@@ -107,18 +108,18 @@ fn tally(times: [DateTime], shift: Shift, max_slots: Size) -> Window? {
   counts
 }
 
-// Counts rows until one has a time with no slot, and returns that row.
+// Counts rows until one has a time with no slot, and returns how many rows it counted.
 fn add_rows(times: [DateTime], from: Size, shift: Shift, first: Key, edit counts: [i32]) -> Size {
   proved require times.size <= max_tally_size, from <= times.size / 4, are_at_most(counts, 4 * from)
 
-  claim result <= times.size / 4, are_at_most(counts, 4 * result)
+  claim from + result <= times.size / 4, are_at_most(counts, 4 * (from + result))
 
   height = times.size / 4
   for row in from..height {
     var slots = [0; 4]
     for column in 0..4 {
       slots[column] = (times[column * height + row].word >> shift) - first
-      if not (0 <= slots[column] < counts.size) { return row }
+      if not (0 <= slots[column] < counts.size) { return row - from }
     }
 
     for column, slot in slots {
@@ -128,7 +129,7 @@ fn add_rows(times: [DateTime], from: Size, shift: Shift, first: Key, edit counts
     }
   }
 
-  height
+  height - from
 }
 
 // Returns false if there's no room for the key.

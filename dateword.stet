@@ -4,6 +4,7 @@
 pub module
 
 must not panic
+must terminate
 
 part counting, differences, durations, groups, months, parsing, periods, printing, sorting
 

@@ -6,6 +6,7 @@
 pub module
 
 must only panic explicitly
+must terminate
 
 import parallel
 import ./dateword { DateTime, Group, Groups, Unit, part_count }
