@@ -7,15 +7,17 @@ must not panic
 must terminate
 
 part counting, differences, durations, groups, months, parsing, periods, printing, sorting
+part proofs/parsing
 
 import parallel
 import sorted/numbers
 import ./almanac
 import ./calendar { DayNumber, days_in_month, max_year, min_year }
 import ./carries
+import ./iso_text
 import ./layout { Word }
 import ./period_index { PeriodIndex, Shift }
-import ./shapes { Shape, has_fault }
+import ./shapes { Shape, byte_of, has_fault, has_pair_at, has_three_pairs, pair_at }
 import ./timestamps
 import ./window { Key, Window }
 

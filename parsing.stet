@@ -22,29 +22,67 @@ pub inline fn DateTime.parse(text: [u8]) -> DateTime fails Problem {
 
 // Reads every form, and finds what's wrong with any other text.
 fn parse_any(text: [u8]) -> DateTime fails Problem {
-  if text.size < date_size { fail :malformed }
-  century = digit_pairs(u64(text.load_le16(0)), century_shape)
-  date = digit_pairs(text.load_le64(2), date_shape)
-  clock = parse_clock(text)
-  microsecond = if text.size > seconds_size { parse_fraction(text) } else { 0 }
+  claim succeeds == (iso_text.is_well_formed(text) and exists(iso_text.numbers_in(text)))
+  claim if succeeds { fields(result) == iso_text.numbers_in(text) }
 
-  year = byte_at(century, 0) * 100 + byte_at(date, 0)
-  (hour, minute, second) = (byte_at(clock, 0), byte_at(clock, 3), byte_at(clock, 6))
-  DateTime(year, byte_at(date, 3), byte_at(date, 6), hour, minute, second, microsecond)
+  if text.size < date_size { fail :malformed }
+  (year, month, day) = parse_date(text)
+  (hour, minute, second) = parse_clock(text)
+  microsecond = if text.size > seconds_size { parse_fraction(text) } else { 0 }
+  DateTime(year, month, day, hour, minute, second, microsecond)
 }
 
-// Returns the hour, minute and second in bytes 0, 3 and 6. What the text leaves out is 0.
-inline fn parse_clock(text: [u8]) -> u64 fails Problem {
-  if text.size == date_size { return 0 }
+inline fn parse_date(text: [u8]) -> (Int, Int, Int) fails Problem {
+  require text.size >= date_size
+
+  claim succeeds == iso_text.has_date(text)
+  claim if succeeds {
+    result == (iso_text.year(text), iso_text.pair(text, 5), iso_text.pair(text, 8))
+  }
+
+  proof century_is_read(u64(text.load_le16(0)))
+  proof date_is_read(text.load_le64(2))
+  proof shapes.loads_in_order(text, 2)
+  prove byte_of(u64(text.load_le16(0)), 0) == text[0]
+    and byte_of(u64(text.load_le16(0)), 1) == text[1]
+  century = digit_pairs(u64(text.load_le16(0)), century_shape)
+  date = digit_pairs(text.load_le64(2), date_shape)
+  (byte_at(century, 0) * 100 + byte_at(date, 0), byte_at(date, 3), byte_at(date, 6))
+}
+
+// Returns the hour, minute and second. What the text leaves out is 0.
+inline fn parse_clock(text: [u8]) -> (Int, Int, Int) fails Problem {
+  require text.size >= date_size
+
+  claim succeeds
+    == ((text.size == 10 or iso_text.has_minutes(text))
+      and (text.size <= 16 or iso_text.has_seconds(text)))
+  claim if succeeds {
+    result == (iso_text.pair(text, 11), iso_text.pair(text, 14), iso_text.pair(text, 17))
+  }
+
+  if text.size == date_size { return (0, 0, 0) }
   if text.size < minutes_size or text[date_size] is not 'T' | 't' | ' ' { fail :malformed }
-  if text.size >= seconds_size { return digit_pairs(text.load_le64(11), clock_shape) }
+  if text.size >= seconds_size {
+    proof clock_is_read(text.load_le64(11))
+    proof shapes.loads_in_order(text, 11)
+    clock = digit_pairs(text.load_le64(11), clock_shape)
+    return (byte_at(clock, 0), byte_at(clock, 3), byte_at(clock, 6))
+  }
+
   if text.size > minutes_size { fail :malformed }
-  digit_pairs(text.load_le64(8) >> 24, short_clock_shape)
+  proof short_clock_is_read(text.load_le64(8))
+  proof shapes.loads_in_order(text, 8)
+  clock = digit_pairs(text.load_le64(8) >> 24, short_clock_shape)
+  (byte_at(clock, 0), byte_at(clock, 3), 0)
 }
 
 // Returns the microseconds that follow the seconds.
 inline fn parse_fraction(text: [u8]) -> Int fails Problem {
   require text.size > seconds_size
+
+  claim succeeds == iso_text.has_fraction(text)
+  claim if succeeds { result == iso_text.microsecond(text) }
 
   if text.size == seconds_size + 1 or text[seconds_size] is not '.' | ',' { fail :malformed }
 
@@ -52,7 +90,10 @@ inline fn parse_fraction(text: [u8]) -> Int fails Problem {
   end = min(text.size, full_size)
   width = 8 * (end - seconds_size - 1)
   digits = text.load_le64(end - 8) >> (64 - width)
-  pairs = digit_pairs(digits | (fraction_shape.zeros <<% width), fraction_shape)
+  padded = digits | (fraction_shape.zeros <<% width)
+  proof fraction_is_padded(text, end, padded)
+  proof fraction_is_read(padded)
+  pairs = digit_pairs(padded, fraction_shape)
 
   excess = text[end..]
   if excess.any(byte => byte != '0') {

@@ -24,3 +24,43 @@ pub inline fn Shape.digits(self, bytes: u64) -> u64 { bytes ^ @zeros }
 pub inline fn Shape.faults(self, digits: u64) -> u64 { (digits +% @headroom) | digits }
 
 pub inline fn has_fault(faults: u64) -> Bool { faults & 0x8080_8080_8080_8080 != 0 }
+
+// The terms below describe eight bytes one at a time, for claims.
+
+pub spec fn byte_of(bytes: u64, at: Int) -> Int {
+  require 0 <= at < 8
+
+  Int((bytes >> (8 * at)) & 0xff)
+}
+
+pub spec fn has_pair_at(bytes: u64, at: Int) -> Bool {
+  require 0 <= at < 7
+
+  48 <= byte_of(bytes, at) <= 57 and 48 <= byte_of(bytes, at + 1) <= 57
+}
+
+pub spec fn pair_at(bytes: u64, at: Int) -> Int {
+  require 0 <= at < 7
+
+  (byte_of(bytes, at) - 48) * 10 + byte_of(bytes, at + 1) - 48
+}
+
+// Whether the bytes are like `12:34:56`, with this separator.
+pub spec fn has_three_pairs(bytes: u64, separator: u8) -> Bool {
+  has_pair_at(bytes, 0)
+    and byte_of(bytes, 2) == separator
+    and has_pair_at(bytes, 3)
+    and byte_of(bytes, 5) == separator
+    and has_pair_at(bytes, 6)
+}
+
+pub proof fn loads_in_order(text: [u8], from: Int) {
+  require 0 <= from, from + 8 <= text.size
+
+  spec bytes = text.load_le64(from)
+
+  claim byte_of(bytes, 0) == text[from], byte_of(bytes, 1) == text[from + 1]
+  claim byte_of(bytes, 2) == text[from + 2], byte_of(bytes, 3) == text[from + 3]
+  claim byte_of(bytes, 4) == text[from + 4], byte_of(bytes, 5) == text[from + 5]
+  claim byte_of(bytes, 6) == text[from + 6], byte_of(bytes, 7) == text[from + 7]
+}
