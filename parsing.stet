@@ -14,6 +14,8 @@ const full_size = 26
 // The T may be a space or a t, and the point may be a comma. A time zone, or a fraction that isn't
 // a whole number of microseconds, is refused, since dropping it would change the time.
 pub inline fn DateTime.parse(text: [u8]) -> DateTime fails Problem {
+  claim succeeds == (iso_text.is_well_formed(text) and exists(iso_text.numbers_in(text)))
+  claim if succeeds { fields(result) == iso_text.numbers_in(text) }
   claim never allocates
 
   word = timestamps.read(text)

@@ -3,9 +3,13 @@
 //
 // The multiplications here add shifted copies of several numbers at once. Each is meant to wrap,
 // since the copies that go past the top aren't wanted.
+
+part proofs/timestamps
+
 import ./calendar { days_in_month }
+import ./iso_text
 import ./layout { day_shift, second_shift, year_shift }
-import ./shapes { Shape, has_fault }
+import ./shapes { Shape, byte_of, has_fault, has_pair_at, has_three_pairs, pair_at }
 
 const year_shape = Shape("9999")
 const date_shape = Shape("99-19-39")
@@ -30,6 +34,10 @@ pub inline fn read(text: [u8]) -> Int {
     layout.has_valid_day(result) and layout.has_valid_time(result)
   }
 
+  claim if layout.has_valid_year(result) {
+    iso_text.is_well_formed(text) and fields_of(result) == iso_text.numbers_in(text)
+  }
+
   if not (19 <= text.size <= 26) or text[10] is not 'T' | ' ' { return 0 }
 
   // Loading back from the end stays inside the text, and the shift leaves zeros for missing places.
@@ -47,11 +55,16 @@ pub inline fn read(text: [u8]) -> Int {
   if has_fault(faults) { return 0 }
 
   proof has_no_part_at_fault(
-    year_shape.faults(year) | date_shape.faults(date),
+    year_shape.faults(year),
+    date_shape.faults(date),
     clock_shape.faults(clock),
     tail_shape.faults(tail),
     hour_fault(clock),
   )
+  proof year_is_read(text, year)
+  proof date_is_read(text, date)
+  proof clock_is_read(text, clock)
+  proof tail_is_read(text, tail)
   proof tail_has_only_digits(text.size - 19, tail)
   join(year_number(year), date_slot(date), clock_bits(clock), microsecond(tail))
 }
@@ -64,27 +77,21 @@ inline fn join(year: u16, slot: Int, clock: Int, microsecond: Int) -> Int {
     layout.has_valid_day(result) and layout.has_valid_time(result)
   }
 
+  claim if layout.has_valid_year(result) {
+    slot != no_slot
+      and fields_of(result)
+        == (
+          Int(year),
+          slot_month(slot),
+          slot_day(slot),
+          layout.hour(clock),
+          layout.minute(clock),
+          layout.second(clock),
+          microsecond,
+        )
+  }
+
   (Int(year) << year_shift) + (slot << day_shift) + clock + microsecond
-}
-
-spec fn has_only_digits(digits: u64) -> Bool {
-  ((digits +% 0x7676_7676_7676_7676) | digits) & 0x8080_8080_8080_8080 == 0
-}
-
-proof fn has_no_part_at_fault(a: u64, b: u64, c: u64, d: u64) {
-  require not has_fault(a | b | c | d)
-
-  claim not has_fault(b), not has_fault(c), not has_fault(d) by bits
-}
-
-proof fn tail_has_only_digits(extra: Int, tail: u64) {
-  require 0 <= extra < 8, not has_fault(tail_shapes[extra].faults(tail))
-
-  claim has_only_digits(tail)
-}
-
-spec fn is_clock(bits: Int) -> Bool {
-  0 <= bits < 1 << day_shift and layout.microsecond(bits) == 0 and layout.has_valid_time(bits)
 }
 
 // Whether every year has this slot's date.
@@ -106,9 +113,13 @@ inline fn year_number(digits: u64) -> u16 {
 // The month and day bits for `YY-MM-DD`, or `no_slot` if a common year has no such date.
 inline fn date_slot(digits: u64) -> Int {
   claim result == no_slot or is_common_date(result)
+  claim result == no_slot
+    or (slot_month(result) == (pairs(digits) >> 32) & 31
+      and slot_day(result) == (pairs(digits) >> 56) & 63)
 
   month_times_64 = (pairs(digits) >> 26) & (31 << 6)
   day = (pairs(digits) >> 56) & 63
+  prove month_times_64 == ((pairs(digits) >> 32) & 31) * 64 by bits
   slots[month_times_64 + day]
 }
 
@@ -117,7 +128,16 @@ const no_slot = -1 << 25
 
 type Slot = i32 where it == no_slot or is_common_date(it)
 
-const slots: List<Slot> = List.filled_by(32 * 64, at => {
+// The build tests this on every item.
+type Slots = List<Slot>
+  where it.size == 32 * 64 and every at in 0..it.size {
+    it[at] == no_slot or (slot_month(it[at]), slot_day(it[at])) == (at / 64, at % 64)
+  }
+
+fn slot_month(slot: Int) -> Int { layout.month((slot & 511) << day_shift) }
+fn slot_day(slot: Int) -> Int { layout.day((slot & 511) << day_shift) }
+
+const slots: Slots = List.filled_by(32 * 64, at => {
   (month, day) = (at / 64, at % 64)
   if not (1 <= month <= 12 and 1 <= day <= days_in_month(1, month)) { return Slot(no_slot) }
   Slot((layout.pack_date(1, month, day) >> day_shift) & 511)
@@ -127,6 +147,9 @@ inline fn clock_bits(digits: u64) -> Int {
   proved require not has_fault(clock_shape.faults(digits)), not has_fault(hour_fault(digits))
 
   claim is_clock(result)
+  claim layout.hour(result) == (pairs(digits) >> 8) & 0x1f
+  claim layout.minute(result) == (pairs(digits) >> 32) & 0x3f
+  claim layout.second(result) == (pairs(digits) >> 56) & 0x3f
 
   prove (pairs(digits) >> 8) & 0x1f < 24 by bits
   prove (pairs(digits) >> 32) & 0x3f < 60 by bits
@@ -150,8 +173,15 @@ inline fn microsecond(tail: u64) -> Int {
   proved require has_only_digits(tail)
 
   claim 0 <= result < 1_000_000
+  claim result == places(tail, 2) * 10_000 + places(tail, 4) * 100 + places(tail, 6)
 
   twos = (pairs(tail) >> 8) & 0x00ff_00ff_00ff_0000
   fours = ((twos *% ((100 << 16) + 1)) >> 16) & 0x0000_ffff_0000_ffff
+  prove byte_of(twos, 2) == places(tail, 2) by bits
+  prove byte_of(twos, 4) == places(tail, 4) by bits
+  prove byte_of(twos, 6) == places(tail, 6) by bits
+  prove fours & 0xffff == byte_of(twos, 2) by bits
+  prove fours >> 32 == byte_of(twos, 4) * 100 + byte_of(twos, 6) by bits
+  prove (fours *% ((10_000 << 32) + 1)) >> 32 == (fours & 0xffff) * 10_000 + (fours >> 32) by bits
   Int((fours *% ((10_000 << 32) + 1)) >> 32)
 }
