@@ -5,20 +5,30 @@ part of dateword
 // All 26 characters, as in `2024-02-29T13:45:59.000000`, for a caller that mustn't allocate or
 // wants a fixed width. A prefix of it names a period: the first 7 are the month, for instance.
 pub inline fn DateTime.ascii(self) -> [Ascii; 26] {
+  claim spells(result.as_str(), self)
   claim never allocates
 
   var out = [Ascii(0); 26]
+  proof pieces_spell(self)
   @each_piece((at, piece) => out[at..at + piece.size].copy_from(piece))
   out
 }
 
 // Just the date, as in `2024-02-29`.
-pub fn DateTime.date_text(self) -> Text { @ascii()[..date_size].as_str() }
+pub fn DateTime.date_text(self) -> Text {
+  claim result.size == 10, iso_text.is_well_formed(result)
+  claim iso_text.numbers_in(result) == start_fields(self, :day)
+
+  @ascii()[..date_size].as_str()
+}
 
 // Appends what `"{time}"` gives, without making a Text for it. It's the fast way to print many.
 pub inline fn DateTime.add_to(self, edit text: Text) {
+  claim (old text).is_prefix_of(text), is_printed(text[old text.size..], self)
+
   // The pieces go straight into the text, since copying them from `ascii` stalls on their stores.
   text.reserve(full_size)
+  proof pieces_spell(self)
   @each_piece((_, piece) => text.add(piece.as_str()))
 
   // Cutting an empty fraction off afterward takes no branch.
@@ -29,12 +39,18 @@ pub inline fn DateTime.add_to(self, edit text: Text) {
 // other formats use the same text.
 pub DateTime is Shown, FromText {
   inline fn text(self) -> Text {
+    claim is_printed(result, self)
+
     var text = ""
     @add_to(edit text)
     text
   }
 
   fn read(text: Str) -> DateTime? {
+    claim (result is not none)
+      == (iso_text.is_well_formed(text) and exists(iso_text.numbers_in(text)))
+    claim if result is some(time) { fields(time) == iso_text.numbers_in(text) }
+
     DateTime.parse(text) catch _ { return none }
   }
 }
@@ -52,18 +68,49 @@ inline fn DateTime.each_piece(self, put: fn(Size, [Ascii])) {
 }
 
 // Each table covers every value of its field's bits, so that reading it needs no bounds check.
-const year_texts =
+const year_texts: YearTexts =
   List.filled_by(max_year + 1, n => [digit(n / 1000), digit(n / 100), digit(n / 10), digit(n)])
 
-const hour_texts = List.filled_by(32, n => [Ascii('T'), digit(n / 10), digit(n), ':'])
-const minute_texts = List.filled_by(64, n => [digit(n / 10), digit(n)])
-const second_texts = List.filled_by(64, n => [Ascii(':'), digit(n / 10), digit(n), '.'])
-const triple_texts = List.filled_by(1049, n => [digit(n / 100), digit(n / 10), digit(n)])
+const hour_texts: HourTexts = List.filled_by(32, n => [Ascii('T'), digit(n / 10), digit(n), ':'])
+const minute_texts: MinuteTexts = List.filled_by(64, n => [digit(n / 10), digit(n)])
 
-const date_texts = List.filled_by(512, slot => {
+const second_texts: SecondTexts =
+  List.filled_by(64, n => [Ascii(':'), digit(n / 10), digit(n), '.'])
+
+const triple_texts: TripleTexts =
+  List.filled_by(1049, n => [digit(n / 100), digit(n / 10), digit(n)])
+
+const date_texts: DateTexts = List.filled_by(512, slot => {
   (month, day) = (layout.month(slot << layout.day_shift), layout.day(slot << layout.day_shift))
   [Ascii('-'), digit(month / 10), digit(month), '-', digit(day / 10), digit(day)]
 })
 
 // The last digit of a number.
 fn digit(n: Size) -> Ascii { Ascii('0' + n % 10) }
+
+// Whether a text has a time's numbers, in the form that's printed, to the second or further.
+spec fn spells(text: [u8], t: DateTime) -> Bool {
+  iso_text.is_well_formed(text)
+    and iso_text.numbers_in(text) == fields(t)
+    and text.size >= 19
+    and text[10] == 'T'
+    and (text.size == 19 or text[19] == '.')
+}
+
+spec fn is_printed(text: [u8], t: DateTime) -> Bool {
+  spells(text, t) and text.size == if t.microsecond() == 0 { 19 } else { 26 }
+}
+
+pub proof fn what_is_printed_reads_back(time: DateTime) {
+  claim DateTime.parse("{time}") == time
+  claim DateTime.read("{time}") == time
+  claim DateTime.parse(time.ascii().as_str()) == time
+  claim fields(DateTime.parse(time.date_text())) == start_fields(time, :day)
+
+  every_value_exists(time)
+  prove every other: DateTime {
+    if fields(other) == fields(time) { other == time }
+  } by {
+    integer_order_is_time_order(other, time)
+  }
+}
