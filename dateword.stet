@@ -14,6 +14,7 @@ import sorted/numbers
 import ./almanac
 import ./calendar { DayNumber, days_in_month, max_year, min_year }
 import ./carries
+import ./day_index { vacant }
 import ./iso_text
 import ./layout { Word }
 import ./period_index { PeriodIndex, Shift }

@@ -6,7 +6,7 @@ import ./layout { Word }
 pub type Shift = Int where layout.day_shift <= it <= layout.year_shift
 
 pub type DayIndex {
-  shift: Shift,
+  pub readonly shift: Shift,
   pages: List<List<Size>> = [],  // A year's page is empty until something is put in it.
   first_year: Size = 0,          // The year of pages[0].
 }
@@ -14,7 +14,11 @@ pub type DayIndex {
 // This is past the end of any list, so a caller's bounds check also finds an empty slot.
 pub const vacant: Size = 1 << 56
 
-pub fn DayIndex.new(shift: Shift) -> DayIndex { DayIndex { shift } }
+pub fn DayIndex.new(shift: Shift) -> DayIndex {
+  claim result.shift == shift, every word: Word { result.get(word) == vacant }
+
+  DayIndex { shift }
+}
 
 // The position that was put for a word, or `vacant`.
 pub inline fn DayIndex.get(self, word: Word) -> Size {
@@ -25,6 +29,18 @@ pub inline fn DayIndex.get(self, word: Word) -> Size {
 }
 
 pub fn DayIndex.put(edit self, word: Word, position: Size) {
+  claim @shift == old @shift
+  claim every other: Word {
+    @get(other) == if other >> @shift == word >> @shift { position } else { (old self).get(other) }
+  }
+
+  prove every other: Word {
+    (other >> @shift == word >> @shift)
+      == (layout.year(other) == layout.year(word) and @slot(other) == @slot(word))
+  } by {
+    a_key_is_a_year_and_a_slot(self, other, word)
+  }
+
   year = layout.year(word)
   if @pages.is_empty() { @first_year = year }
   if year < @first_year {
@@ -42,4 +58,11 @@ pub fn DayIndex.put(edit self, word: Word, position: Size) {
 
 inline fn DayIndex.slot(self, word: Word) -> Size {
   (word & ((1 << layout.year_shift) - 1)) >> @shift
+}
+
+pub proof fn a_key_is_a_year_and_a_slot(index: DayIndex, a: Word, b: Word) {
+  claim (a >> index.shift == b >> index.shift)
+      == (layout.year(a) == layout.year(b) and index.slot(a) == index.slot(b)) by {
+    cases index.shift
+  }
 }

@@ -59,6 +59,8 @@ inline fn Groups.position(edit self, time: DateTime) -> Size {
 
 // The position of a time's period, which becomes `new` if it has none.
 fn look_up(edit index: PeriodIndex, time: DateTime, unit: Unit, new: Size) -> Size {
+  proved require new != vacant
+
   if unit != :week { return index.get_or_put(time.word, new) }
 
   // Each of a week's days has its own place in the index, so its Monday is only worked out once.

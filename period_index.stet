@@ -11,30 +11,82 @@ import ./window { Key, Window }
 pub type Shift = Int where layout.second_shift <= it <= layout.year_shift
 
 pub type PeriodIndex {
-  shift: Shift,
+  pub readonly shift: Shift,
   near: Window,
   near_count: Size = 0,  // How many of its slots are in use.
   first_word: Word = 0,  // The first that was put in it.
   far_days: DayIndex,
   far_times: Map<Key, Size> = Map(),
 }
+  claim @near.blank == -1, @far_days.shift == max(@shift, layout.day_shift)
+  claim if @near_count == 0 {
+    every key: Int { @near.value(key) < 0 }
+  } else {
+    @near.covers(@first_word >> @shift)
+  }
+
+  // Only one of the pages and the Map is used, and the window agrees with the Map.
+  claim if @shift < layout.day_shift {
+    every word: Word { @far_days.get(word) == vacant }
+  } else {
+    @far_times.is_empty()
+  }
+  claim every key, position in @far_times {
+    position != vacant and (@near.value(key) < 0 or @near.value(key) == position)
+  }
+
+// The position for a word's period, wherever it's kept, or `vacant`.
+pub spec fn PeriodIndex.find(self, word: Word) -> Int {
+  if @near.value(word >> @shift) >= 0 { @near.value(word >> @shift) } else { @find_far(word) }
+}
+
+spec fn PeriodIndex.find_far(self, word: Word) -> Int {
+  if @shift < layout.day_shift {
+    @far_times.get(word >> @shift) else vacant
+  } else {
+    @far_days.get(word)
+  }
+}
 
 pub fn PeriodIndex.new(shift: Shift) -> PeriodIndex {
+  claim result.shift == shift, every word: Word { result.find(word) == vacant }
+
   PeriodIndex { shift, near: Window(-1), far_days: DayIndex(max(shift, layout.day_shift)) }
 }
 
 // The position for a word if it's in the window, and otherwise -1.
 pub inline fn PeriodIndex.in_window(self, word: Word) -> Int {
+  claim result < 0 or result == @find(word), result < vacant
   claim never allocates
 
   @near.slot(word >> @shift) else -1
 }
 
 // The position for a word if it's in a year's page, and otherwise `vacant`.
-pub inline fn PeriodIndex.in_pages(self, word: Word) -> Size { @far_days.get(word) }
+pub inline fn PeriodIndex.in_pages(self, word: Word) -> Size {
+  claim if @in_window(word) < 0 and result != vacant { result == @find(word) }
+  claim never allocates
+
+  @far_days.get(word)
+}
 
 // The position for a word, which becomes `new` if it has none.
 pub fn PeriodIndex.get_or_put(edit self, word: Word, new: Size) -> Size {
+  proved require new != vacant
+
+  spec known = (old self).find(word)
+
+  claim @shift == old @shift, result == if known == vacant { new } else { known }
+  claim every other: Word {
+    @find(other) == if other >> @shift == word >> @shift { result } else { (old self).find(other) }
+  }
+
+  prove every other: Word {
+    if other >> @shift == word >> @shift { @find(other) == @find(word) }
+  } by {
+    day_index.a_key_is_a_year_and_a_slot(@far_days, other, word)
+  }
+
   if @in_window(word) >= 0 { return @in_window(word) }
   if @in_pages(word) != vacant { return @in_pages(word) }
 
@@ -47,6 +99,9 @@ pub fn PeriodIndex.get_or_put(edit self, word: Word, new: Size) -> Size {
     @near_count = 0
     @near.try_to_cover(key, 1)
   }
+
+  prove every other: Word { @find(other) == (old self).find(other) }
+  prove @near.value(key) < 0
 
   if edit @near.slot(key) is some(slot) and new <= i32.max_value() {
     // The window may have widened over something in the Map.
@@ -61,6 +116,16 @@ pub fn PeriodIndex.get_or_put(edit self, word: Word, new: Size) -> Size {
 }
 
 inline fn PeriodIndex.get_or_put_far(edit self, word: Word, new: Size) -> Size {
+  proved require new != vacant,
+    @near.value(word >> @shift) < 0 or @near.value(word >> @shift) == new
+
+  claim result
+    == if @shift < layout.day_shift { (old @far_times).get(word >> @shift) else new } else { new }
+  claim every other: Word {
+    @find_far(other)
+      == if other >> @shift == word >> @shift { result } else { (old self).find_far(other) }
+  }
+
   if @shift < layout.day_shift { return @far_times.get_or_insert(word >> @shift, new) }
   @far_days.put(word, new)
   new

@@ -16,9 +16,20 @@ pub fn Window.slot(self, key: Key) -> edit i32? { @slots.get(key - @first) }
 
 pub fn Window.all_slots(self) -> edit [i32] { @slots[..] }
 
+// What a key's slot holds, or would hold if the range were widened to it.
+pub spec fn Window.value(self, key: Int) -> Int {
+  if @covers(key) { @slots[key - @first] } else { @blank }
+}
+
+pub spec fn Window.covers(self, key: Int) -> Bool { 0 <= key - @first < @slots.size }
+
 // Widens the range to include a key, unless that takes more than `max_size` slots.
 pub fn Window.try_to_cover(edit self, key: Key, max_size: Int) {
   claim @blank == old @blank, every slot in @slots { slot == @blank or (old @slots).has(slot) }
+  claim every other: Int { @value(other) == (old self).value(other) }
+  claim every other: Int {
+    if (old self).covers(other) { @covers(other) }
+  }
 
   if @slots.is_empty() { @first = key }
   if 0 <= key - @first < @slots.size { return }
