@@ -12,7 +12,7 @@ pub data Group<Total> { start: DateTime, total: Total }
 //
 // Memory grows with the number of periods, and not with the number of values.
 pub type Groups<Total: Owned + Copy> {
-  unit: Unit,
+  internal readonly unit: Unit,
   empty: Total,
   index: PeriodIndex,
 
@@ -20,10 +20,12 @@ pub type Groups<Total: Owned + Copy> {
   internal readonly starts: List<DateTime> = [],
   internal readonly totals: List<Total> = [],
 }
-  claim @starts.size == @totals.size
+  claim @starts.size == @totals.size, is_index_of(@index, @starts, @unit)
 
 // Each period's total starts as a copy of `empty`.
 pub fn Groups.new(unit: Unit, take empty: Total) -> Groups<Total> {
+  claim result.unit == unit, identical(result.empty, empty), result.starts.is_empty()
+
   Groups { unit, empty, index: PeriodIndex(shift_of(unit)) }
 }
 
@@ -35,20 +37,32 @@ pub fn Groups.total(edit self, time: DateTime) -> edit Total {
 
 // The periods that have been seen, earliest first.
 pub fn Groups.in_order(self) -> List<Group<Total>> {
+  claim are_in_order(result), result.size == @starts.size
+  claim every at, start in @starts {
+    any group in result { group.start == start and identical(group.total, @totals[at]) }
+  }
+
+  claim every group in result {
+    any at, start in @starts { group.start == start and identical(group.total, @totals[at]) }
+  }
+
   var groups = List.filled_by(@totals.size, at => Group { start: @starts[at], total: @totals[at] })
+  proof starts_differ(@index, @starts, @unit)
   groups.sort_by_int(group => group.start.word)
   groups
 }
 
 inline fn Groups.position(edit self, time: DateTime) -> Size {
-  claim result < @totals.size, @at_most_added_to(old self)
+  claim result < @totals.size, @starts[result] == period_of(time, @unit)
+  claim @has_only_added(old self, time)
 
   near = @index.in_window(time.word)
   if 0 <= near < @totals.size { return near }
   far = @index.in_pages(time.word)
   if far < @totals.size { return far }
-  known = look_up(edit @index, time, @unit, @totals.size)
+  known = look_up(edit @index, time, @unit, @totals.size, proof_only(@starts))
   if known < @totals.size { return known }
+  proof is_its_period(time, @unit)
 
   // Adding here, and not in `look_up`, makes the index in `total` plainly safe for any type of
   // total.
@@ -58,8 +72,36 @@ inline fn Groups.position(edit self, time: DateTime) -> Size {
 }
 
 // The position of a time's period, which becomes `new` if it has none.
-fn look_up(edit index: PeriodIndex, time: DateTime, unit: Unit, new: Size) -> Size {
-  proved require new != vacant
+fn look_up(
+  edit index: PeriodIndex,
+  time: DateTime,
+  unit: Unit,
+  new: Size,
+  starts: ProofOnly<List<DateTime>>,
+) -> Size {
+  proved require is_index_of(index, starts, unit), new == starts.size, new != vacant
+
+  spec start = period_of(time, unit)
+
+  claim if result < new { starts[result] == start and is_index_of(index, starts, unit) }
+  claim if result >= new {
+    not starts.has(start) and is_index_of(index, starts + [start], unit)
+  }
+
+  proof a_start_is_its_own_period(time, unit)
+  prove every other: DateTime {
+    if other.word >> index.shift == time.word >> index.shift { period_of(other, unit) == start }
+  } by {
+    a_key_has_one_period(other, time, unit)
+  }
+
+  prove every other: DateTime {
+    if other.word >> index.shift == start.word >> index.shift { period_of(other, unit) == start }
+  } by {
+    a_key_has_one_period(other, start, unit)
+  }
+
+  proof is_its_period(time, unit)
 
   if unit != :week { return index.get_or_put(time.word, new) }
 
@@ -68,11 +110,27 @@ fn look_up(edit index: PeriodIndex, time: DateTime, unit: Unit, new: Size) -> Si
   index.get_or_put(time.word, monday)
 }
 
-// Whether the totals are as they were, apart from any new ones, which are empty.
-spec fn Groups.at_most_added_to(self, before: Groups<Total>) -> Bool {
-  identical(@empty, before.empty)
-    and @totals.size >= before.totals.size
-    and every at, total in @totals {
-      identical(total, if at < before.totals.size { before.totals[at] } else { @empty })
+// Whether all is as it was, apart from an empty total for `time`'s period if that had none.
+spec fn Groups.has_only_added(self, before: Groups<Total>, time: DateTime) -> Bool {
+  start = period_of(time, @unit)
+  @unit == before.unit
+    and identical(@empty, before.empty)
+    and if before.starts.has(start) {
+      @starts == before.starts and identical(@totals, before.totals)
+    } else {
+      @starts == before.starts + [start] and identical(@totals, before.totals + [@empty])
     }
+}
+
+// The start of a time's period. It's opaque since few proofs need to know how that's found.
+internal spec fn period_of(time: DateTime, unit: Unit) -> DateTime {
+  opaque
+  time.truncate(unit)
+}
+
+// Whether the groups are earliest first, with no period twice.
+internal spec fn are_in_order<Total: Owned + Copy>(groups: [Group<Total>]) -> Bool {
+  every j in 0..groups.size {
+    every i in 0..j { groups[i].start.word < groups[j].start.word }
+  }
 }
