@@ -82,17 +82,24 @@ fn time_of(key: Int, shift: Shift) -> DateTime? {
 // list is read as four columns, a row at a time, which also keeps more of it on its way from
 // memory.
 fn tally(times: [DateTime], shift: Shift, max_slots: Size) -> Window? {
+  claim if result is some(counts) { is_tally_of(counts, times, shift) }
+
   if times.size > max_tally_size { return none }
 
   var counts = Window(0), row: Size = 0
   height = times.size / 4
   while row < height {
     invariant row <= height, counts.blank == 0, are_at_most(counts.slots, 4 * row)
+    invariant every key: Int { counts.value(key) == in_columns(times, shift, key, 4 * row) }
     decreases height - row
 
     for column in 0..4 {
       invariant counts.blank == 0, are_at_most(counts.slots, 4 * row + column)
+      invariant every key: Int {
+        counts.value(key) == in_columns(times, shift, key, 4 * row + column)
+      }
 
+      proof one_more_in_columns(times, shift, row, column)
       if not add_one(edit counts, times[column * height + row].word >> shift, max_slots) {
         return none
       }
@@ -101,7 +108,18 @@ fn tally(times: [DateTime], shift: Shift, max_slots: Size) -> Window? {
     row += 1 + add_rows(times, row + 1, shift, counts.first, edit counts.all_slots())
   }
 
-  for time in times[4 * height..] {
+  prove every key: Int {
+    counts.value(key) == key_count(times[..4 * height], shift, key)
+  } by {
+    columns_cover_the_list(times, shift, key)
+  }
+
+  for at, time in times[4 * height..] {
+    invariant counts.blank == 0, are_at_most(counts.slots, 4 * height + at)
+    invariant every key: Int {
+      counts.value(key) == key_count(times[..4 * height + at], shift, key)
+    }
+
     if not add_one(edit counts, time.word >> shift, max_slots) { return none }
   }
 
@@ -111,20 +129,30 @@ fn tally(times: [DateTime], shift: Shift, max_slots: Size) -> Window? {
 // Counts rows until one has a time with no slot, and returns how many rows it counted.
 fn add_rows(times: [DateTime], from: Size, shift: Shift, first: Key, edit counts: [i32]) -> Size {
   proved require times.size <= max_tally_size, from <= times.size / 4, are_at_most(counts, 4 * from)
+  proved require has_counted(counts, first, times, shift, 4 * from)
 
+  claim has_counted(counts, first, times, shift, 4 * (from + result))
   claim from + result <= times.size / 4, are_at_most(counts, 4 * (from + result))
 
   height = times.size / 4
   for row in from..height {
+    invariant has_counted(counts, first, times, shift, 4 * row)
+
     var slots = [0; 4]
     for column in 0..4 {
+      invariant every c in 0..column {
+        slots[c] == (times[c * height + row].word >> shift) - first and 0 <= slots[c] < counts.size
+      }
+
       slots[column] = (times[column * height + row].word >> shift) - first
       if not (0 <= slots[column] < counts.size) { return row - from }
     }
 
     for column, slot in slots {
       invariant are_at_most(counts, 4 * row + column)
+      invariant has_counted(counts, first, times, shift, 4 * row + column)
 
+      proof one_more_in_columns(times, shift, row, column)
       counts[slot] += 1
     }
   }
@@ -134,6 +162,15 @@ fn add_rows(times: [DateTime], from: Size, shift: Shift, first: Key, edit counts
 
 // Returns false if there's no room for the key.
 inline fn add_one(edit counts: Window, key: Key, max_slots: Size) -> Bool {
+  proved require counts.blank == 0, are_at_most(counts.slots, max_tally_size - 1)
+
+  claim counts.blank == old counts.blank
+  claim if result {
+    every other: Int {
+      counts.value(other) == (old counts).value(other) + Int(other == key)
+    }
+  }
+
   counts.try_to_cover(key, max_slots)
   edit count = counts.slot(key) else return false
   count += 1

@@ -7,7 +7,7 @@ must not panic
 must terminate
 
 part counting, differences, durations, groups, months, parsing, periods, printing, sorting
-part proofs/groups, proofs/parsing, proofs/printing, proofs/sorting
+part proofs/counting, proofs/groups, proofs/parsing, proofs/printing, proofs/sorting
 
 import parallel
 import sorted/numbers
