@@ -12,12 +12,45 @@ internal fn part_count(size: Size) -> PartCount { (size / min_part_size).clamp(1
 
 // How many of the times are in each period, earliest first. A period that has none is left out.
 pub fn count_by(times: [DateTime], unit: Unit) -> List<Group<Int>> {
+  claim are_counts_of(result, times, unit)
+
   if times.size >= min_tally_size and tally_by(times, unit) is some(groups) { return groups }
 
   var counts = Groups.new(unit, 0)
-  for time in times { counts.total(time) += 1 }
+  for at, time in times {
+    invariant counts.unit == unit, counts.empty == 0
+    invariant every earlier in times[..at] { counts.starts.has(period_of(earlier, unit)) }
+    invariant every n, start in counts.starts {
+      0 < counts.totals[n] == period_count(times[..at], unit, start)
+    }
+
+    proof starts_differ(counts.index, counts.starts, unit)
+    counts.total(time) += 1
+    proof starts_differ(counts.index, counts.starts, unit)
+  }
 
   counts.in_order()
+}
+
+// Whether there's one group for each period that has a time, in order, with its number of times.
+spec fn are_counts_of(groups: [Group<Int>], times: [DateTime], unit: Unit) -> Bool {
+  are_in_order(groups)
+    and (every time in times {
+      any group in groups { group.start == period_of(time, unit) }
+    })
+    and every group in groups { 0 < group.total == period_count(times, unit, group.start) }
+}
+
+spec fn period_count(times: [DateTime], unit: Unit, start: DateTime) -> Int {
+  times.count(time => period_of(time, unit) == start)
+}
+
+pub proof fn no_time_is_lost_or_counted_twice(times: [DateTime], unit: Unit) {
+  claim count_by(times, unit).sum(group => group.total) == times.size
+
+  spec groups = count_by(times, unit)
+  counts_add_up(groups, times, unit)
+  sum_same(groups, group => group.total, group => period_count(times, unit, group.start))
 }
 
 // A tally is a Window with a count in each slot, which is quicker than finding a total through
@@ -30,6 +63,8 @@ const max_tally_slots = 1 << 20
 
 // Returns none if the periods are too far apart.
 fn tally_by(times: [DateTime], unit: Unit) -> List<Group<Int>>? {
+  claim if result is some(groups) { are_counts_of(groups, times, unit) }
+
   shift = shift_of(unit)
   max_slots = min(4 * times.size, max_tally_slots)
   parts = part_count(times.size)
@@ -37,34 +72,83 @@ fn tally_by(times: [DateTime], unit: Unit) -> List<Group<Int>>? {
   found = parallel.filled_by(parts, n => tally(times.chunk_up_to(n, part_size), shift, max_slots))
 
   var first: Size = 1 << 40, end = 0
-  for part in found {
+  for n, part in found {
+    invariant every done in found[..n] {
+      done is some(tally) and first <= tally.first and tally.first + tally.slots.size <= end
+    }
+
     counts = try part
     (first, end) = (min(first, counts.first), max(end, counts.first + counts.slots.size))
   }
 
   if end - first > max_parts * max_slots { return none }
 
+  prove every n, part in found {
+    part is some(tally) and is_tally_of(tally, part_of(times, n, part_size), shift)
+  }
+
+  prove every key: Int { total_at(found, key) == key_count(times, shift, key) } by {
+    parts_add_up(found, times, part_size, shift, key)
+  }
+
+  prove every time in times { first <= time.word >> shift < end } by {
+    a_time_is_in_a_tally(found, times, shift, time, first, end)
+  }
+
+  groups_in(found, first, end, unit, proof_only(times))
+}
+
+// The groups for the keys from `first` up to `end`, which the tallies have counted in `times`.
+inline fn groups_in(
+  tallies: [Window?],
+  first: Size,
+  end: Int,
+  unit: Unit,
+  times: ProofOnly<[DateTime]>,
+) -> List<Group<Int>>? {
+  proved require tallies.size <= max_parts, times.size <= 1 << 56, end <= 1 << 57
+  proved require every key: Int {
+    total_at(tallies, key) == key_count(times, shift_of(unit), key)
+  }
+
+  proved require every time in times { first <= time.word >> shift_of(unit) < end }
+
+  claim if result is some(groups) { are_counts_of(groups, times, unit) }
+
+  shift = shift_of(unit)
   var groups = List<Group<Int>>()
   for key in first..end {
-    count = count_at(found, key)
-    if count <= 0 { continue }
+    invariant are_counts_of(groups, times_below(times, shift, key), unit)
+
+    count = count_at(tallies, key)
+    if count <= 0 {
+      proof an_empty_key_adds_nothing(times, shift, key)
+      continue
+    }
 
     // A week's days are counted apart, and come one after another.
-    start = (try time_of(key, shift)).truncate(unit)
+    time = try time_of(key, shift)
+    start = time.truncate(unit)
+    spec before = groups
+    proof is_its_period(time, unit)
+    proof the_last_count_fits(groups, times, unit, key)
     if edit groups.last() is some(last) and last.start == start {
       last.total += count
     } else {
       groups.push(Group { start, total: count })
     }
+
+    proof a_key_adds_its_count(groups, before, times, unit, time)
   }
 
+  prove times_below(times, shift, max(first, end)) == times
   groups
 }
 
 inline fn count_at(tallies: [Window?], key: Size) -> Int {
   proved require tallies.size <= max_parts
 
-  claim result <= max_parts << 31
+  claim result <= max_parts << 31, result == total_at(tallies, key)
 
   var count = 0
   for found in tallies {
@@ -75,6 +159,8 @@ inline fn count_at(tallies: [Window?], key: Size) -> Int {
 }
 
 fn time_of(key: Int, shift: Shift) -> DateTime? {
+  claim if result is some(time) { time.word >> shift == key } by { cases shift }
+
   DateTime.from_word(try key.checked_mul(1 << shift)) catch _ { return none }
 }
 

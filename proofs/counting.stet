@@ -71,3 +71,166 @@ proof fn rows_are_four_runs(times: [DateTime], shift: Shift, key: Int, rows: Int
     }
   }
 }
+
+spec fn part_of(times: [DateTime], n: Int, size: Int) -> [DateTime] {
+  require n >= 0, size >= 0
+
+  times[min(n * size, times.size)..min(n * size + size, times.size)]
+}
+
+spec fn total_at(tallies: [Window?], key: Int) -> Int {
+  tallies.sum(found => if found is some(tally) and tally.covers(key) {
+    tally.value(key)
+  } else {
+    0
+  })
+}
+
+proof fn parts_add_up(tallies: [Window?], times: [DateTime], size: Int, shift: Shift, key: Int) {
+  require size >= 0, Int.min_value() <= key <= Int.max_value()
+  require every n, part in tallies {
+    part is some(tally) and is_tally_of(tally, part_of(times, n, size), shift)
+  }
+
+  decreases tallies.size
+
+  claim total_at(tallies, key)
+    == key_count(times[..min(tallies.size * size, times.size)], shift, key)
+
+  if tallies.size > 0 {
+    spec n = tallies.size - 1
+    parts_add_up(tallies[..n], times, size, shift, key)
+    prove total_at(tallies, key)
+      == total_at(tallies[..n], key) + key_count(part_of(times, n, size), shift, key)
+    prove times[..min(tallies.size * size, times.size)]
+      == times[..min(n * size, times.size)] + part_of(times, n, size)
+  }
+}
+
+proof fn a_time_is_in_a_tally(
+  tallies: [Window?],
+  times: [DateTime],
+  shift: Shift,
+  time: DateTime,
+  first: Int,
+  end: Int,
+) {
+  require times.has(time),
+    total_at(tallies, time.word >> shift) == key_count(times, shift, time.word >> shift)
+  require every part in tallies {
+    part is some(tally) and first <= tally.first and tally.first + tally.slots.size <= end
+  }
+
+  claim first <= time.word >> shift < end
+
+  prove key_count(times, shift, time.word >> shift) > 0
+}
+
+spec fn times_below(times: [DateTime], shift: Shift, key: Int) -> [DateTime] {
+  times.filter(time => time.word >> shift < key)
+}
+
+proof fn an_empty_key_adds_nothing(times: [DateTime], shift: Shift, key: Int) {
+  require key_count(times, shift, key) <= 0
+
+  claim times_below(times, shift, key + 1) == times_below(times, shift, key)
+}
+
+proof fn the_last_count_fits(groups: [Group<Int>], times: [DateTime], unit: Unit, key: Int) {
+  require are_counts_of(groups, times_below(times, shift_of(unit), key), unit)
+
+  claim every group in groups { group.total <= times.size }
+}
+
+// `time` is any with the key that was added.
+proof fn a_key_adds_its_count(
+  groups: [Group<Int>],
+  before: [Group<Int>],
+  times: [DateTime],
+  unit: Unit,
+  time: DateTime,
+) {
+  spec (shift, start, last) = (shift_of(unit), period_of(time, unit), before.size - 1)
+  spec key = time.word >> shift
+  spec count = key_count(times, shift, key)
+  spec (done, all) = (times_below(times, shift, key), times_below(times, shift, key + 1))
+  spec is_joined = last >= 0 and before[last].start == start
+
+  require count > 0, are_counts_of(before, done, unit)
+  require groups.size == before.size + Int(not is_joined),
+    groups[..groups.size - 1] == before[..groups.size - 1]
+  require groups[groups.size - 1].start == start
+  require groups[groups.size - 1].total == count + if is_joined { before[last].total } else { 0 }
+
+  claim are_counts_of(groups, all, unit)
+
+  prove every other in times {
+    if other.word >> shift == key { period_of(other, unit) == start }
+  } by {
+    a_key_has_one_period(other, time, unit)
+  }
+
+  prove every other in done { period_of(other, unit).word <= start.word } by {
+    periods_keep_order(other, time, unit)
+  }
+
+  prove every group in before { group.start.word <= start.word } by {
+    prove period_count(done, unit, group.start) > 0
+  }
+
+  prove are_in_order(groups)
+  prove is_joined or every other in done { period_of(other, unit) != start }
+  prove is_joined or period_count(done, unit, start) == 0
+  prove every group in groups {
+    period_count(all, unit, group.start)
+      == period_count(done, unit, group.start) + if group.start == start { count } else { 0 }
+  } by {
+    one_more_key(times, unit, key, start, group.start)
+  }
+
+  prove every group in groups { 0 < group.total == period_count(all, unit, group.start) }
+  prove every group in before {
+    any other in groups { other.start == group.start }
+  }
+
+  prove every other in all { done.has(other) or period_of(other, unit) == start }
+}
+
+proof fn one_more_key(times: [DateTime], unit: Unit, key: Int, start: DateTime, other: DateTime) {
+  spec shift = shift_of(unit)
+
+  require every time in times {
+    if time.word >> shift == key { period_of(time, unit) == start }
+  }
+
+  claim period_count(times_below(times, shift, key + 1), unit, other)
+    == period_count(times_below(times, shift, key), unit, other)
+      + if other == start { key_count(times, shift, key) } else { 0 }
+}
+
+proof fn counts_add_up(groups: [Group<Int>], times: [DateTime], unit: Unit) {
+  require are_in_order(groups)
+  require every time in times {
+    any group in groups { group.start == period_of(time, unit) }
+  }
+
+  decreases times.size
+
+  claim groups.sum(group => period_count(times, unit, group.start)) == times.size
+
+  if times.last() is some(last) {
+    spec rest = times[..times.size - 1]
+    counts_add_up(groups, rest, unit)
+    one_group_has_it(groups, period_of(last, unit))
+    prove groups.sum(group => period_count(times, unit, group.start))
+      == groups.sum(group => period_count(rest, unit, group.start))
+        + groups.sum(group => Int(group.start == period_of(last, unit)))
+  }
+}
+
+proof fn one_group_has_it(groups: [Group<Int>], start: DateTime) {
+  require are_in_order(groups)
+
+  claim groups.sum(group => Int(group.start == start))
+    == Int(any group in groups { group.start == start })
+}

@@ -51,3 +51,19 @@ proof fn a_start_is_its_own_period(time: DateTime, unit: Unit) {
     a_key_has_one_period(start, time, unit)
   }
 }
+
+proof fn periods_keep_order(a: DateTime, b: DateTime, unit: Unit) {
+  require a.word >> shift_of(unit) < b.word >> shift_of(unit)
+
+  claim period_of(a, unit).word <= period_of(b, unit).word
+
+  is_its_period(a, unit)
+  is_its_period(b, unit)
+  if unit == :week {
+    a_smaller_word_is_an_earlier_time(a, b)
+    prove days(a) <= days(b)
+    a_smaller_word_is_an_earlier_time(b.truncate(unit), a.truncate(unit))
+  } else {
+    prove a.truncate(unit).word <= b.truncate(unit).word by { cases unit }
+  }
+}
