@@ -19,8 +19,8 @@ pub type Groups<Total: Owned + Copy> {
   // These are apart so that more totals fit in the processor's cache.
   internal readonly starts: List<DateTime> = [],
   internal readonly totals: List<Total> = [],
-}
-  claim @starts.size == @totals.size, is_index_of(@index, @starts, @unit)
+} where starts.size == totals.size
+  claim is_index_of(@index, @starts, @unit)
 
 // Each period's total starts as a copy of `empty`.
 pub fn Groups.new(unit: Unit, take empty: Total) -> Groups<Total> {

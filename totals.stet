@@ -9,7 +9,7 @@ must only panic explicitly
 must terminate
 
 import parallel
-import ./dateword { DateTime, Group, Groups, Unit, part_count }
+import ./dateword { DateTime, Group, Groups, Unit, are_in_order, part_count, period_of }
 
 // A total of your own for each period, earliest first. `add` adds the item at a position in `times`
 // to its period's total. The list may be split, and then `join` adds a later part's total to an
@@ -21,15 +21,85 @@ pub inline fn total_by<Total: Owned + Copy, E>(
   add: pure fn(edit Total, Size) fails E,
   join: pure fn(edit Total, Total),
 ) -> List<Group<Total>> fails E {
-  groups = parallel.fold(
-    times.size,
-    part_count(times.size),
-    Groups.new(unit, empty),
-    (edit part, at) => add(edit part.total(times[at]), at),
-    (edit all, take part) => {
-      for at, start in part.starts { join(edit all.total(start), part.totals[at]) }
-    },
-  )
+  claim if succeeds {
+    are_in_order(result) and are_periods_of(result.map(group => group.start), times, unit)
+  }
 
-  groups.in_order()
+  // These are the parts that `parallel.fold` would make, but a proof can't follow a fold.
+  count = part_count(times.size)
+  bounds = List.filled_by(count + 1, n => min(n * times.size.ceil_div(count), times.size))
+  prove bounds[0] == 0 and bounds[count] == times.size
+  prove every n in 0..count { 0 <= bounds[n] <= bounds[n + 1] <= times.size }
+  var parts =
+    parallel.filled_by(count, n => total_part(times, bounds[n], bounds[n + 1], unit, empty, add))
+
+  var all = parts.remove(0)
+  for n, part in parts {
+    invariant all.unit == unit, are_periods_of(all.starts, times[..bounds[n + 1]], unit)
+
+    prove part.unit == unit
+      and are_periods_of(part.starts, times[bounds[n + 1]..bounds[n + 2]], unit)
+    join_part(edit all, part, join)
+  }
+
+  groups = all.in_order()
+  spec starts = groups.map(group => group.start)
+  prove are_periods_of(all.starts, times, unit)
+  prove every at, group in groups { starts[at] == group.start }
+  prove every start in all.starts { starts.has(start) }
+  prove every start in starts { all.starts.has(start) }
+  groups
+}
+
+inline fn total_part<Total: Owned + Copy, E>(
+  times: [DateTime],
+  from: Int,
+  to: Int,
+  unit: Unit,
+  empty: Total,
+  add: pure fn(edit Total, Size) fails E,
+) -> Groups<Total> fails E {
+  require 0 <= from <= to <= times.size
+
+  claim if succeeds {
+    result.unit == unit and are_periods_of(result.starts, times[from..to], unit)
+  }
+
+  var part = Groups.new(unit, empty)
+  for at in from..to {
+    invariant part.unit == unit, are_periods_of(part.starts, times[from..at], unit)
+
+    add(edit part.total(times[at]), at)
+  }
+
+  part
+}
+
+inline fn join_part<Total: Owned + Copy>(
+  edit all: Groups<Total>,
+  part: Groups<Total>,
+  join: pure fn(edit Total, Total),
+) {
+  proved require part.unit == all.unit
+
+  claim all.unit == old all.unit
+  claim every start: DateTime {
+    all.starts.has(start) == ((old all.starts).has(start) or part.starts.has(start))
+  }
+
+  for at, start in part.starts {
+    invariant all.unit == old all.unit
+    invariant every other: DateTime {
+      all.starts.has(other) == ((old all.starts).has(other) or part.starts[..at].has(other))
+    }
+
+    join(edit all.total(start), part.totals[at])
+  }
+}
+
+// Whether these are the starts of all the times' periods, and of no others.
+spec fn are_periods_of(starts: [DateTime], times: [DateTime], unit: Unit) -> Bool {
+  (every time in times { starts.has(period_of(time, unit)) }) and every start in starts {
+    any time in times { start == period_of(time, unit) }
+  }
 }

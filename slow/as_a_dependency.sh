@@ -1,6 +1,6 @@
 #!/bin/sh
-# Proves the demo in a project that has added this package. There the package's claims aren't
-# proved again, so `must not panic` has to hold for the demo's own type of total without them.
+# Proves the demo and the sales report in a project that has added this package. There the
+# package's `must` lines have to hold for the caller's own types of total and closures.
 set -e
 package=$(cd "$(dirname "$0")/.." && pwd)
 project=$(mktemp -d)
@@ -14,5 +14,7 @@ stet add "$package" local/dateword > added.txt 2>&1
 if grep "may not terminate" added.txt; then exit 1; fi
 
 rm -f src/*.tests
-sed 's|^import dateword|import local/dateword|' "$package/demo/main.stet" > src/main.stet
-stet prove
+for program in demo/main.stet bench/sales_report.stet; do
+  sed 's|^import dateword|import local/dateword|' "$package/$program" > src/main.stet
+  stet prove
+done
