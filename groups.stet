@@ -56,6 +56,13 @@ inline fn Groups.position(edit self, time: DateTime) -> Size {
   claim result < @totals.size, @starts[result] == period_of(time, @unit)
   claim @has_only_added(old self, time)
 
+  // Nothing before `look_up` allocates. A week or a shorter period than a day may need it again.
+  claim if @unit is :year | :quarter | :month | :day and (old @starts).has(period_of(time, @unit)) {
+    look_up never called
+  }
+
+  proof a_start_is_its_own_period(time, @unit)
+  proof period_index.a_key_has_one_position(@index, time.word, period_of(time, @unit).word)
   near = @index.in_window(time.word)
   if 0 <= near < @totals.size { return near }
   far = @index.in_pages(time.word)

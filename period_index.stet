@@ -64,7 +64,10 @@ pub inline fn PeriodIndex.in_window(self, word: Word) -> Int {
 
 // The position for a word if it's in a year's page, and otherwise `vacant`.
 pub inline fn PeriodIndex.in_pages(self, word: Word) -> Size {
-  claim if @in_window(word) < 0 and result != vacant { result == @find(word) }
+  claim if @in_window(word) < 0 and (result != vacant or @shift >= layout.day_shift) {
+    result == @find(word)
+  }
+
   claim never allocates
 
   @far_days.get(word)
@@ -84,7 +87,7 @@ pub fn PeriodIndex.get_or_put(edit self, word: Word, new: Size) -> Size {
   prove every other: Word {
     if other >> @shift == word >> @shift { @find(other) == @find(word) }
   } by {
-    day_index.a_key_is_a_year_and_a_slot(@far_days, other, word)
+    a_key_has_one_position(self, other, word)
   }
 
   if @in_window(word) >= 0 { return @in_window(word) }
@@ -135,4 +138,10 @@ inline fn PeriodIndex.get_or_put_far(edit self, word: Word, new: Size) -> Size {
 // a month of hours.
 fn PeriodIndex.max_slots(self) -> Int {
   16 * @near_count + if @shift < layout.day_shift { 1 << 10 } else { 1 << 14 }
+}
+
+pub proof fn a_key_has_one_position(index: PeriodIndex, a: Word, b: Word) {
+  claim if a >> index.shift == b >> index.shift { index.find(a) == index.find(b) }
+
+  day_index.a_key_is_a_year_and_a_slot(index.far_days, a, b)
 }
