@@ -18,7 +18,6 @@ pub fn count_by(times: [DateTime], unit: Unit) -> List<Group<Int>> {
 
   var counts = Groups.new(unit, 0)
   for at, time in times {
-    invariant counts.unit == unit, counts.empty == 0
     invariant every earlier in times[..at] { counts.starts.has(period_of(earlier, unit)) }
     invariant every n, start in counts.starts {
       0 < counts.totals[n] == period_count(times[..at], unit, start)
@@ -26,7 +25,6 @@ pub fn count_by(times: [DateTime], unit: Unit) -> List<Group<Int>> {
 
     proof starts_differ(counts.index, counts.starts, unit)
     counts.total(time) += 1
-    proof starts_differ(counts.index, counts.starts, unit)
   }
 
   counts.in_order()
@@ -50,7 +48,6 @@ pub proof fn no_time_is_lost_or_counted_twice(times: [DateTime], unit: Unit) {
 
   spec groups = count_by(times, unit)
   counts_add_up(groups, times, unit)
-  sum_same(groups, group => group.total, group => period_count(times, unit, group.start))
 }
 
 // A tally is a Window with a count in each slot, which is quicker than finding a total through
@@ -82,10 +79,6 @@ fn tally_by(times: [DateTime], unit: Unit) -> List<Group<Int>>? {
   }
 
   if end - first > max_parts * max_slots { return none }
-
-  prove every n, part in found {
-    part is some(tally) and is_tally_of(tally, part_of(times, n, part_size), shift)
-  }
 
   prove every key: Int { total_at(found, key) == key_count(times, shift, key) } by {
     parts_add_up(found, times, part_size, shift, key)
@@ -130,8 +123,6 @@ inline fn groups_in(
     time = try time_of(key, shift)
     start = time.truncate(unit)
     spec before = groups
-    proof is_its_period(time, unit)
-    proof the_last_count_fits(groups, times, unit, key)
     if edit groups.last() is some(last) and last.start == start {
       last.total += count
     } else {
@@ -141,7 +132,6 @@ inline fn groups_in(
     proof a_key_adds_its_count(groups, before, times, unit, time)
   }
 
-  prove times_below(times, shift, max(first, end)) == times
   groups
 }
 
@@ -159,7 +149,7 @@ inline fn count_at(tallies: [Window?], key: Size) -> Int {
 }
 
 fn time_of(key: Int, shift: Shift) -> DateTime? {
-  claim if result is some(time) { time.word >> shift == key } by { cases shift }
+  claim if result is some(time) { time.word >> shift == key }
 
   DateTime.from_word(try key.checked_mul(1 << shift)) catch _ { return none }
 }
@@ -175,7 +165,7 @@ fn tally(times: [DateTime], shift: Shift, max_slots: Size) -> Window? {
   var counts = Window(0), row: Size = 0
   height = times.size / 4
   while row < height {
-    invariant row <= height, counts.blank == 0, are_at_most(counts.slots, 4 * row)
+    // The tally has counted the rows so far, and no others.
     invariant every key: Int { counts.value(key) == in_columns(times, shift, key, 4 * row) }
     decreases height - row
 
@@ -185,7 +175,6 @@ fn tally(times: [DateTime], shift: Shift, max_slots: Size) -> Window? {
         counts.value(key) == in_columns(times, shift, key, 4 * row + column)
       }
 
-      proof one_more_in_columns(times, shift, row, column)
       if not add_one(edit counts, times[column * height + row].word >> shift, max_slots) {
         return none
       }
@@ -201,7 +190,6 @@ fn tally(times: [DateTime], shift: Shift, max_slots: Size) -> Window? {
   }
 
   for at, time in times[4 * height..] {
-    invariant counts.blank == 0, are_at_most(counts.slots, 4 * height + at)
     invariant every key: Int {
       counts.value(key) == key_count(times[..4 * height + at], shift, key)
     }
@@ -222,14 +210,8 @@ fn add_rows(times: [DateTime], from: Size, shift: Shift, first: Key, edit counts
 
   height = times.size / 4
   for row in from..height {
-    invariant has_counted(counts, first, times, shift, 4 * row)
-
     var slots = [0; 4]
     for column in 0..4 {
-      invariant every c in 0..column {
-        slots[c] == (times[c * height + row].word >> shift) - first and 0 <= slots[c] < counts.size
-      }
-
       slots[column] = (times[column * height + row].word >> shift) - first
       if not (0 <= slots[column] < counts.size) { return row - from }
     }
@@ -238,7 +220,6 @@ fn add_rows(times: [DateTime], from: Size, shift: Shift, first: Key, edit counts
       invariant are_at_most(counts, 4 * row + column)
       invariant has_counted(counts, first, times, shift, 4 * row + column)
 
-      proof one_more_in_columns(times, shift, row, column)
       counts[slot] += 1
     }
   }

@@ -37,8 +37,6 @@ pub fn DayIndex.put(edit self, word: Word, position: Size) {
   prove every other: Word {
     (other >> @shift == word >> @shift)
       == (layout.year(other) == layout.year(word) and @slot(other) == @slot(word))
-  } by {
-    a_key_is_a_year_and_a_slot(self, other, word)
   }
 
   year = layout.year(word)
@@ -62,7 +60,5 @@ inline fn DayIndex.slot(self, word: Word) -> Size {
 
 pub proof fn a_key_is_a_year_and_a_slot(index: DayIndex, a: Word, b: Word) {
   claim (a >> index.shift == b >> index.shift)
-      == (layout.year(a) == layout.year(b) and index.slot(a) == index.slot(b)) by {
-    cases index.shift
-  }
+    == (layout.year(a) == layout.year(b) and index.slot(a) == index.slot(b))
 }

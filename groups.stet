@@ -47,7 +47,6 @@ pub fn Groups.in_order(self) -> List<Group<Total>> {
   }
 
   var groups = List.filled_by(@totals.size, at => Group { start: @starts[at], total: @totals[at] })
-  proof starts_differ(@index, @starts, @unit)
   groups.sort_by_int(group => group.start.word)
   groups
 }
@@ -69,7 +68,6 @@ inline fn Groups.position(edit self, time: DateTime) -> Size {
   if far < @totals.size { return far }
   known = look_up(edit @index, time, @unit, @totals.size, proof_only(@starts))
   if known < @totals.size { return known }
-  proof is_its_period(time, @unit)
 
   // Adding here, and not in `look_up`, makes the index in `total` plainly safe for any type of
   // total.
@@ -107,8 +105,6 @@ fn look_up(
   } by {
     a_key_has_one_period(other, start, unit)
   }
-
-  proof is_its_period(time, unit)
 
   if unit != :week { return index.get_or_put(time.word, new) }
 

@@ -52,13 +52,9 @@ pub fn DateTime.months_since(self, start: DateTime) -> Int {
   // Going that far lands in this time's month, so only the day and the time are left to compare.
   landing = (min(start.day(), almanac.month_length(@word)), layout.time_bits(start.word))
   here = (@day(), layout.time_bits(@word))
-  prove end == (@year() * 12 + @month() - 1, @day(), since_midnight(self))
-  prove months_later(start, months) == (end.0, landing.0, since_midnight(start))
   prove (landing.1 < here.1) == (since_midnight(start) < since_midnight(self))
   prove (landing.1 == here.1) == (since_midnight(start) == since_midnight(self))
   proof integer_order_is_time_order(start, self)
-  prove (start < self) == ((0, start.day(), landing.1) < (months, @day(), here.1))
-  prove (start == self) == ((0, start.day(), landing.1) == (months, @day(), here.1))
   months - Int(months > 0 and landing > here) + Int(months < 0 and landing < here)
 }
 

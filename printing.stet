@@ -107,10 +107,7 @@ pub proof fn what_is_printed_reads_back(time: DateTime) {
   claim DateTime.parse(time.ascii().as_str()) == time
   claim fields(DateTime.parse(time.date_text())) == start_fields(time, :day)
 
-  every_value_exists(time)
   prove every other: DateTime {
     if fields(other) == fields(time) { other == time }
-  } by {
-    integer_order_is_time_order(other, time)
   }
 }

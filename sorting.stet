@@ -24,6 +24,7 @@ fn sort_in_pieces(edit times: [DateTime], piece_size: Size) {
   // Bad pivots can only leave a piece that's too large, which is still sorted.
   var bounds: List<Int> = [0, times.size]
   for _ in 0..64 {
+    // No time is lost, and none is later than any in a later piece.
     invariant is_permutation(times, old times), is_in_pieces(times, bounds)
 
     cuts = cut_pieces(edit times, bounds, piece_size)
@@ -34,7 +35,6 @@ fn sort_in_pieces(edit times: [DateTime], piece_size: Size) {
       invariant are_bounds(finer, times.size), finer[0] == 0, finer[finer.size - 1] == bounds[at]
       invariant every bound in finer { is_seam(times, bound) }
 
-      proof seams_nest(times, bounds[at], bounds[at + 1], cut)
       if cut > 0 { finer.push(bounds[at] + cut) }
       finer.push(bounds[at + 1])
     }
@@ -125,7 +125,6 @@ inline fn sort_chunks(edit times: [DateTime], size: Size) {
   claim every at in 1..times.size { is_in_chunk_order(times, at, size) }
 
   times.parallel_chunks(size, (start, edit chunk) => {
-    invariant is_permutation(times, old times)
     invariant every at in 1..min(start, times.size) { is_in_chunk_order(times, at, size) }
 
     sort_piece(edit chunk)

@@ -119,7 +119,6 @@ inline fn date_slot(digits: u64) -> Int {
 
   month_times_64 = (pairs(digits) >> 26) & (31 << 6)
   day = (pairs(digits) >> 56) & 63
-  prove month_times_64 == ((pairs(digits) >> 32) & 31) * 64 by bits
   slots[month_times_64 + day]
 }
 

@@ -66,11 +66,7 @@ inline fn total_part<Total: Owned + Copy, E>(
   }
 
   var part = Groups.new(unit, empty)
-  for at in from..to {
-    invariant part.unit == unit, are_periods_of(part.starts, times[from..at], unit)
-
-    add(edit part.total(times[at]), at)
-  }
+  for at in from..to { add(edit part.total(times[at]), at) }
 
   part
 }
@@ -88,7 +84,6 @@ inline fn join_part<Total: Owned + Copy>(
   }
 
   for at, start in part.starts {
-    invariant all.unit == old all.unit
     invariant every other: DateTime {
       all.starts.has(other) == ((old all.starts).has(other) or part.starts[..at].has(other))
     }

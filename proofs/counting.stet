@@ -27,18 +27,6 @@ spec fn has_counted(counts: [i32], first: Key, times: [DateTime], shift: Shift, 
   }
 }
 
-proof fn one_more_in_columns(times: [DateTime], shift: Shift, row: Int, column: Int) {
-  require 0 <= row < times.size / 4, 0 <= column < 4
-
-  claim every key: Int {
-    in_columns(times, shift, key, 4 * row + column + 1)
-      == in_columns(times, shift, key, 4 * row + column)
-        + Int(times[column * (times.size / 4) + row].word >> shift == key)
-  } by {
-    cases column
-  }
-}
-
 proof fn columns_cover_the_list(times: [DateTime], shift: Shift, key: Int) {
   spec height = times.size / 4
 
@@ -102,8 +90,6 @@ proof fn parts_add_up(tallies: [Window?], times: [DateTime], size: Int, shift: S
     parts_add_up(tallies[..n], times, size, shift, key)
     prove total_at(tallies, key)
       == total_at(tallies[..n], key) + key_count(part_of(times, n, size), shift, key)
-    prove times[..min(tallies.size * size, times.size)]
-      == times[..min(n * size, times.size)] + part_of(times, n, size)
   }
 }
 
@@ -122,8 +108,6 @@ proof fn a_time_is_in_a_tally(
   }
 
   claim first <= time.word >> shift < end
-
-  prove key_count(times, shift, time.word >> shift) > 0
 }
 
 spec fn times_below(times: [DateTime], shift: Shift, key: Int) -> [DateTime] {
@@ -134,12 +118,6 @@ proof fn an_empty_key_adds_nothing(times: [DateTime], shift: Shift, key: Int) {
   require key_count(times, shift, key) <= 0
 
   claim times_below(times, shift, key + 1) == times_below(times, shift, key)
-}
-
-proof fn the_last_count_fits(groups: [Group<Int>], times: [DateTime], unit: Unit, key: Int) {
-  require are_counts_of(groups, times_below(times, shift_of(unit), key), unit)
-
-  claim every group in groups { group.total <= times.size }
 }
 
 // `time` is any with the key that was added.
@@ -174,9 +152,7 @@ proof fn a_key_adds_its_count(
     periods_keep_order(other, time, unit)
   }
 
-  prove every group in before { group.start.word <= start.word } by {
-    prove period_count(done, unit, group.start) > 0
-  }
+  prove every group in before { group.start.word <= start.word }
 
   prove are_in_order(groups)
   prove is_joined or every other in done { period_of(other, unit) != start }
@@ -221,16 +197,8 @@ proof fn counts_add_up(groups: [Group<Int>], times: [DateTime], unit: Unit) {
   if times.last() is some(last) {
     spec rest = times[..times.size - 1]
     counts_add_up(groups, rest, unit)
-    one_group_has_it(groups, period_of(last, unit))
     prove groups.sum(group => period_count(times, unit, group.start))
       == groups.sum(group => period_count(rest, unit, group.start))
         + groups.sum(group => Int(group.start == period_of(last, unit)))
   }
-}
-
-proof fn one_group_has_it(groups: [Group<Int>], start: DateTime) {
-  require are_in_order(groups)
-
-  claim groups.sum(group => Int(group.start == start))
-    == Int(any group in groups { group.start == start })
 }

@@ -30,9 +30,7 @@ proof fn a_key_has_one_period(a: DateTime, b: DateTime, unit: Unit) {
 
   claim period_of(a, unit) == period_of(b, unit)
 
-  is_its_period(a, unit)
-  is_its_period(b, unit)
-  prove a.truncate(unit) == b.truncate(unit) by { cases unit }
+  prove a.truncate(unit) == b.truncate(unit)
 }
 
 proof fn a_start_is_its_own_period(time: DateTime, unit: Unit) {
@@ -42,12 +40,11 @@ proof fn a_start_is_its_own_period(time: DateTime, unit: Unit) {
   claim unit == :week or start.word >> shift_of(unit) == time.word >> shift_of(unit)
 
   is_its_period(time, unit)
-  is_its_period(start, unit)
   if unit == :week {
     a_smaller_word_is_an_earlier_time(start, start.truncate(unit))
     a_smaller_word_is_an_earlier_time(start.truncate(unit), start)
   } else {
-    prove start.word >> shift_of(unit) == time.word >> shift_of(unit) by { cases unit }
+    prove start.word >> shift_of(unit) == time.word >> shift_of(unit)
     a_key_has_one_period(start, time, unit)
   }
 }
@@ -58,12 +55,11 @@ proof fn periods_keep_order(a: DateTime, b: DateTime, unit: Unit) {
   claim period_of(a, unit).word <= period_of(b, unit).word
 
   is_its_period(a, unit)
-  is_its_period(b, unit)
   if unit == :week {
     a_smaller_word_is_an_earlier_time(a, b)
     prove days(a) <= days(b)
     a_smaller_word_is_an_earlier_time(b.truncate(unit), a.truncate(unit))
   } else {
-    prove a.truncate(unit).word <= b.truncate(unit).word by { cases unit }
+    prove a.truncate(unit).word <= b.truncate(unit).word
   }
 }

@@ -85,7 +85,5 @@ proof fn padding_follows(bytes: u64, places: Int, padded: u64) {
 
   claim every at in 0..8 {
     byte_of(padded, at) == if at < places { byte_of(bytes, 8 - places + at) } else { 48 }
-  } by {
-    cases places
   }
 }

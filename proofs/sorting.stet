@@ -39,21 +39,11 @@ proof fn same_words_are_same_times(a: [DateTime], b: [DateTime]) {
 
   claim is_permutation(a, b)
 
-  prove every x in a + b { a.count_of(x) == b.count_of(x) } by {
-    a_word_counts_its_time(a, x)
-    a_word_counts_its_time(b, x)
-    permutation_count_of(a.map(time => time.word()), b.map(time => time.word()), x.word())
-  }
+  prove every x in a + b { a.count_of(x) == b.count_of(x) } by { a_word_counts_its_time(a, x) }
 }
 
 proof fn a_word_counts_its_time(times: [DateTime], x: DateTime) {
   claim times.map(time => time.word()).count_of(x.word()) == times.count_of(x)
-}
-
-proof fn seams_nest(times: [DateTime], from: Int, to: Int, cut: Int) {
-  require from <= to, is_seam(times, from), is_seam(times, to), is_seam(times[from..to], cut)
-
-  claim is_seam(times, from + cut)
 }
 
 // Whether a time starts a chunk, or is no earlier than the one before it.
@@ -70,16 +60,6 @@ proof fn a_chunk_is_ascending(times: [DateTime], start: Int, size: Int) {
   spec end = min(start + size, times.size)
 
   claim is_ascending(times[start..end])
-
-  prove every at in start + 1..end { at % size != 0 }
-  prove every at in start + 1..end { times[at - 1].word <= times[at].word }
-  neighbors_are_enough(times[start..end])
-}
-
-proof fn neighbors_are_enough(times: [DateTime]) {
-  require every at in 1..times.size { times[at - 1].word <= times[at].word }
-
-  claim is_ascending(times)
 }
 
 // Whether the times up to `from`, and those from `to` to `end`, are already in their places.
@@ -104,21 +84,4 @@ proof fn sorting_the_overlap_is_enough(
   require is_permutation(times[from..to], before[from..to]), is_ascending(times[from..to])
 
   claim is_ascending(times[..end])
-
-  prove every i in 0..from {
-    every j in i..end { before[i].word <= before[j].word }
-  }
-
-  prove every j in to..end {
-    every i in 0..j { before[i].word <= before[j].word }
-  }
-
-  prove every at in from..to { before[from..to].has(times[at]) }
-  prove every i in 0..from {
-    every j in from..to { times[i].word <= times[j].word }
-  }
-
-  prove every j in to..end {
-    every i in from..to { times[i].word <= times[j].word }
-  }
 }

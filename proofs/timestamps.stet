@@ -53,8 +53,6 @@ proof fn year_is_read(text: [u8], year: u64) {
   claim year_number(year) == iso_text.year(text)
 
   spec bytes = u64(text.load_le32(0))
-  prove byte_of(bytes, 0) == text[0] and byte_of(bytes, 1) == text[1]
-  prove byte_of(bytes, 2) == text[2] and byte_of(bytes, 3) == text[3]
   year_in_bytes(bytes, year)
 }
 
@@ -73,7 +71,6 @@ proof fn date_is_read(text: [u8], date: u64) {
   claim (pairs(date) >> 32) & 31 == iso_text.pair(text, 5)
   claim (pairs(date) >> 56) & 63 == iso_text.pair(text, 8)
 
-  shapes.loads_in_order(text, 2)
   date_in_bytes(text.load_le64(2), date)
 }
 
@@ -119,12 +116,6 @@ proof fn tail_is_read(text: [u8], tail: u64) {
 
   shapes.loads_in_order(text, text.size - 8)
   tail_in_bytes(text.load_le64(text.size - 8), text.size - 19, tail)
-  prove text.size == 19 or text[19] == '.' by { cases text.size - 19 }
-  prove every at in 2..8 {
-    byte_of(tail, at) == iso_text.digit(text, 18 + at) and byte_of(tail, at) <= 9
-  } by {
-    cases text.size - 19
-  }
 }
 
 // `extra` is how many of the bytes come after the seconds.
@@ -136,7 +127,5 @@ proof fn tail_in_bytes(bytes: u64, extra: Int, tail: u64) {
   claim every at in 2..8 {
     byte_of(tail, at) <= 9
       and byte_of(tail, at) == if at <= extra { byte_of(bytes, 7 - extra + at) - 48 } else { 0 }
-  } by {
-    cases extra
   }
 }
