@@ -1,0 +1,6 @@
+// A wrong count can't get past the claims, but a tally that gave up needlessly would only be slow.
+test "times that are close together are tallied" {
+  size = each(min_tally_size, 270_001)
+  times = List.filled_by(size, n => DateTime(2023, 12, 25).plus(n * 7919 % 10_000 * 1m))
+  expect tally_by(times, each(Unit.quarter, :week, :day, :hour)) is not none
+}
