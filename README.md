@@ -78,7 +78,7 @@ These are for ten million times in random order over ten years, on a shared Xeon
 | Parse | 90 ms | |
 | Print by `add_to`, or by `"{t}"` | 65 ms, 330 ms | |
 
-Grouping allocates for a new period, or a new day of a week, and not for a value. It's quickest when the periods are close together. The worst case, with the times spread over all 9,999 years, takes about 1.2 s by day, for 3.4 million groups. `sort_times` normally needs about 2 MB for each core, and the times above are with AVX-512.
+Grouping allocates for a new period, or a new day of a week, and not for a value. An hour, a minute or a second may allocate once more when it's seen again, and `count_by` may give a longer list a wider table of counts, of up to 4 MB for each part. It's quickest when the periods are close together. The worst case, with the times spread over all 9,999 years, takes about 1.2 s by day, for 3.4 million groups. `sort_times` normally needs about 2 MB for each core, and the times above are with AVX-512.
 
 The tables add about 170 KB to a program, and a call that can use several cores adds about 1 MB.
 
@@ -88,15 +88,28 @@ The tables add about 170 KB to a program, and a call that can use several cores 
 - `plus`, `minus` and `plus_days` move a time by exactly the amount given, and `since` is the exact difference.
 - `plus_months` and `plus_years` keep the day and the time, or land on the last day of a shorter month.
 - Those five additions fail exactly when the result is outside the years 1 to 9999.
+- `months_since` is the most months that fit between two times, and undoes `plus_months`. `periods_since`, `weekday` and `quarter` follow the calendar.
 - `truncate` gives the start of the period, for every unit.
 - `moment` is Unix time, and `from_moment` undoes it, failing only outside those years.
-- Nothing in the main module panics, short of running out of memory. For `Groups`, that's proved with Int totals. It leaves out `total_by`, which passes on a panic of your own `add` or `join`.
+- `parse` accepts exactly the well-formed texts of real times, and gives the time that's in the text. iso_text.stet says what's well formed.
+- What's printed by `"{t}"`, `add_to` or `ascii` reads back as the same time, and `date_text` as the same date.
+- `sort_times` gives the same times, in order.
+- `count_by` gives one group for each period that has a time, earliest first, with exactly its number of times. The counts add up to the list's size.
+- `Groups` finds the total of a time's own period, or adds an empty one, and leaves the others alone. `in_order` lists each period once, earliest first, with its total.
+- `total_by` gives one group for each period that has a time, and no others, earliest first. What's in its totals is only tested.
 - Making, parsing, truncating, adding, differences and `ascii` never allocate.
+- Every loop ends, and nothing in the main module panics, short of running out of memory. `total_by` isn't in that module. It passes on a panic of your own `add` or `join`, and only ends if they do.
 
-The proofs rely on what the calendar's tables hold, which every build checks item by item.
+### Where the proofs stop
+- They rely on what the tables for the calendar, parsing and printing hold, which every build checks item by item.
+- They rely on Stet's own sorts and parallel loops doing what they say.
+- `Groups` and `total_by` are proved for the types of total and the closures that this repository's programs use, which include Ints and records of them. Lists and texts as totals are only tested.
+- `Groups.total` lends a place, so it can't have a claim. The claims are on `Groups.position`, which finds that place, and `count_by`'s proof goes through both.
 
 ## What's only tested
-- Parsing and printing: that they undo each other, and agree with a plain parser and a plain printer.
-- Grouping: the totals and their order, against a plain calendar and on ten million values, and that more values in the same periods take no more memory.
-- That `count_by` and `total_by` agree with `Groups`, and that `sort_times` agrees with `sorted`.
-- The answers of `weekday`, `months_since` and `periods_since`, and which `Problem` a failure has.
+- That `total_by` adds each time once, to its own period's total, joins the parts in order, and stops with the first failure. It's compared with `Groups`, and checked on ten million times.
+- That grouping allocates nothing for a value. Tests count the bytes that `Groups`, `count_by` and `total_by` take as the same times repeat, with the periods close together and far apart. One part is proved: in `Groups`, a known day, month, quarter or year never reaches the code that adds to the index.
+- That ordinary input takes the fast paths. The proofs show that the answer is right on any path.
+- Which `Problem` a failure has, and that JSON uses the printed text.
+
+The tests also compare the package with a plain calendar, a plain parser and printer, and std's calendar. slow/as_a_dependency.sh proves two programs in a project that has added the package.
