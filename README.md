@@ -103,7 +103,7 @@ The tables add about 170 KB to a program, and a call that can use several cores 
 ### Where the proofs stop
 - They rely on what the tables for the calendar, parsing and printing hold, which every build checks item by item.
 - They rely on Stet's own sorts and parallel loops doing what they say.
-- `Groups` and `total_by` are proved for the types of total and the closures that this repository's programs use, which include Ints and records of them. Lists and texts as totals are only tested.
+- `Groups` is proved with Int totals, and that includes its not panicking. `total_by` is proved with the totals and closures that this repository's programs pass. Other types of total, such as lists and texts, are only tested.
 - `Groups.total` lends a place, so it can't have a claim. The claims are on `Groups.position`, which finds that place, and `count_by`'s proof goes through both.
 
 ## What's only tested
