@@ -1,0 +1,41 @@
+#!/bin/sh
+# Generic code is checked again in each caller's program. A guard there that needs a long proof can
+# get that program's release rejected, however well it proves here. So this checks a caller that
+# groups several types of total in one function, and expects no guard in the generic modules.
+set -e
+mkdir -p tmp
+program=tmp/callers_guards.stet
+trap 'rm -f "$program"' EXIT
+
+# Prints code that groups both ways, given an empty total, how to add to one and how to join two.
+group() {
+  cat <<END
+  for unit in Unit.all {
+    var groups = Groups.new(unit, $1)
+    for at, time in times {
+      edit sum = groups.total(time)
+      $2
+    }
+
+    Console.print("{groups.in_order().size}")
+  }
+
+  _ = total_by(times, :week, $1, (edit sum, at) => { $2 }, (edit sum, more) => { $3 })
+END
+}
+
+cat > "$program" <<END
+import dateword { DateTime, Groups, Unit }
+import dateword/totals { total_by }
+
+fn main() {
+  times = Env.args().map(arg => DateTime.parse(arg.bytes))
+$(group '0' 'sum += times[at].since(times[0]).ms() * at' 'sum += more')
+$(group '(0.0, false)' 'sum = (F64(at), true)' 'sum = more')
+$(group 'Text("")' 'times[at].add_to(edit sum)' 'sum.add(more)')
+$(group 'Set<Int>()' 'sum.add(at)' 'sum.add_all(more)')
+}
+END
+
+report=$(stet check -v "$program" 2>&1) || { echo "$report"; exit 1; }
+if echo "$report" | grep -E '^(groups|totals)\.stet:'; then exit 1; fi
