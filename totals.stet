@@ -1,7 +1,8 @@
 // Totals a whole list of times at once. A long list is split among several cores.
 //
 // It's apart from dateword because `must not panic` there would cover a caller's closures too, and
-// a release would then refuse an ordinary `sum += cents`.
+// a release would then refuse an ordinary `sum += cents`. And `total_by` mustn't be inline, or its
+// guards would be proved as part of each caller, where the search can give up on them.
 
 pub module
 
@@ -14,7 +15,7 @@ import ./dateword { DateTime, Group, Groups, Unit, are_in_order, part_count, per
 // A total of your own for each period, earliest first. `add` adds the item at a position in `times`
 // to its period's total. The list may be split, and then `join` adds a later part's total to an
 // earlier one's. Each part's starts as `empty`, so joining that mustn't change anything.
-pub inline fn total_by<Total: Owned + Copy, E>(
+pub fn total_by<Total: Owned + Copy, E>(
   times: [DateTime],
   unit: Unit,
   take empty: Total,
