@@ -150,6 +150,24 @@ test "a period that only one part has keeps its own times" {
   expect_totals_as_one_by_one(times, each(Unit.week, :day, :hour))
 }
 
+// A month's opening and closing price. The join keeps the earlier part's opening price, so it
+// needs that part to have had one.
+data Prices { open: Int? = none, close: Int? = none }
+
+test "a month that starts late in a long list keeps its opening price" {
+  times = long_log()
+  months = total_by(
+    times,
+    :month,
+    Prices {},
+    (edit prices, at) => { prices = Prices { open: prices.open else at, close: at } },
+    (edit prices, later) => { prices.close = later.close },
+  )
+
+  expect months.map(month => month.total.open)
+    == months.map(month => times.find_where(time => time >= month.start))
+}
+
 type Refund { at: Int }
 
 test "totaling a list stops with its first failure" {
