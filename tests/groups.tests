@@ -168,6 +168,38 @@ test "a month that starts late in a long list keeps its opening price" {
     == months.map(month => times.find_where(time => time >= month.start))
 }
 
+// Each total spells out the calls that made it, so what's right here is right for any `empty`,
+// `add` and `join`. There's a period for every set of parts that could have one.
+test "a total is its parts' own totals, joined in order, whichever parts have its period" {
+  (part_count, part_size, unit) = (each(2..=4), 1 << 16, each(Unit.week, :quarter, :hour))
+  filler = DateTime(2040, 1, 2)
+  var times = List.filled(part_count * part_size, filler), expected = List<Text>()
+  for set in 1..1 << part_count {
+    var total = ""
+    for part in 0..part_count {
+      if (set >> part) & 1 == 0 { continue }
+      (first, last) = (part * part_size + set, (part + 1) * part_size - set)
+      for at in [first, last] { times[at] = DateTime(2020 + set, 6, 15) }
+      own = "add(add(empty, {first}), {last})"
+      total = if total.is_empty() { own } else { "join({total}, {own})" }
+    }
+
+    expected.push(total)
+  }
+
+  groups = total_by(
+    times,
+    unit,
+    Text("empty"),
+    (edit total, at) => {
+      if times[at] != filler { total = "add({total}, {at})" }
+    },
+    (edit total, later) => { total = "join({total}, {later})" },
+  )
+
+  expect groups[..groups.size - 1].map(group => group.total) == expected
+}
+
 type Refund { at: Int }
 
 test "totaling a list stops with its first failure" {
