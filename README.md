@@ -45,7 +45,7 @@ demo/main.stet is a longer example, which also handles bad input. Build and run 
 | `Groups.new(unit, empty)`, `total(time)`, `in_order()` | A total of your own for each period. The times can come in any order. |
 | `total_by(times, unit, empty, add, join)` | The same totals for a whole list at once, earliest first. |
 
-`count_by`, `total_by` and `sort_times` share a long list among several cores. `total_by` is in a module of its own. `add` gets a position in `times`, and `join` adds up two parts' totals, each of which started as `empty`:
+`count_by`, `total_by` and `sort_times` share a long list among several cores. `total_by` is in a module of its own. `add` gets a position in `times`. Where two parts of the list have the same period, `join` adds the later one's total to the earlier one's. Both started as `empty`, so add anything that should count just once, such as an opening balance, afterward.
 
 ```stet
 import local/dateword/totals { total_by }

@@ -13,8 +13,9 @@ import parallel
 import ./dateword { DateTime, Group, Groups, Unit, are_in_order, part_count, period_of }
 
 // A total of your own for each period, earliest first. `add` adds the item at a position in `times`
-// to its period's total. The list may be split, and then `join` adds a later part's total to an
-// earlier one's. Each part's starts as `empty`, so joining that mustn't change anything.
+// to its period's total. The list may be split, and where two parts have the same period, `join`
+// adds the later one's total to the earlier one's. Both started as `empty`, so add anything that
+// should count just once, such as an opening balance, afterward.
 pub fn total_by<Total: Owned + Copy, E>(
   times: [DateTime],
   unit: Unit,
@@ -89,7 +90,14 @@ inline fn join_part<Total: Owned + Copy>(
       all.starts.has(other) == ((old all.starts).has(other) or part.starts[..at].has(other))
     }
 
-    join(edit all.total(start), part.totals[at])
+    // Asking for a total adds its period. If that's new, there's no earlier total to join to.
+    known = all.starts.size
+    _ = all.total(start)
+    if all.starts.size > known {
+      all.total(start) = part.totals[at]
+    } else {
+      join(edit all.total(start), part.totals[at])
+    }
   }
 }
 
