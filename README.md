@@ -84,6 +84,7 @@ The tables add about 170 KB to a program, and a call that can use several cores 
 
 ## What's proved
 - Every `DateTime` is a date and time that exists. `DateTime(…)` accepts exactly those and keeps their fields, and `from_word` accepts exactly their words.
+- `word()` has the layout that's shown above, and `from_word` gives the same time back.
 - Integer order is time order, and `<` agrees with it.
 - `plus`, `minus` and `plus_days` move a time by exactly the amount given, and `since` is the exact difference.
 - `plus_months` and `plus_years` keep the day and the time, or land on the last day of a shorter month.

@@ -144,3 +144,17 @@ pub proof fn integer_order_is_time_order(a: DateTime, b: DateTime) {
   claim (a.word() == b.word()) == (fields(a) == fields(b))
   claim (a < b) == (a.word() < b.word())
 }
+
+// Users store these words, so the numbers are written out here and not taken from layout.stet.
+pub proof fn the_layout_never_changes(time: DateTime) {
+  claim time.word()
+    == time.year() * (1 << 46)
+      + (time.month() - 1) / 3 * (1 << 44)
+      + (time.month() - 1) % 3 * (1 << 42)
+      + (time.day() - 1) * (1 << 37)
+      + time.hour() * (1 << 32)
+      + time.minute() * (1 << 26)
+      + time.second() * (1 << 20)
+      + time.microsecond()
+  claim DateTime.from_word(time.word()) == time
+}
