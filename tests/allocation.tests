@@ -3,6 +3,7 @@
 import dateword { DateTime, Groups, Unit, count_by }
 import sim
 import dateword/totals { total_by }
+import ./model { Sample }
 
 // These reach the window alone, the window and a few strays, and the pages or the Map alone.
 type Spread = dense | strays | sparse
@@ -44,6 +45,24 @@ test "Groups allocates nothing for other times in the seconds that it has seen" 
     for n in 0..20 {
       for time in times { counts.total(time.plus(n * 1ms)) += 1 }
     }
+  }) == 0
+}
+
+// Each time is a step from one of a few dates, so there are clusters, and strays, in any order.
+test "Groups allocates nothing for times that it has seen, however they're spread" (
+  dates: [Sample; 3],
+  steps: List<(u8, u16)>,
+  unit: Unit,
+) {
+  times = steps.filter_map(((which, hours)) => {
+    dates[which % 3].packed().plus(hours * 1h) catch _ { return none }
+  })
+
+  var counts = Groups.new(unit, 0)
+  for time in times.repeat(passes_to_settle(times, unit)) { counts.total(time) += 1 }
+
+  expect sim.bytes_allocated(() => {
+    for time in times { counts.total(time) += 1 }
   }) == 0
 }
 
