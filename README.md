@@ -78,7 +78,7 @@ These are for ten million times in random order over ten years, on a shared Xeon
 | Parse | 90 ms | |
 | Print by `add_to`, or by `"{t}"` | 65 ms, 330 ms | |
 
-Grouping allocates for a new period, or a new day of a week, and not for a value. An hour, a minute or a second may allocate once more when it's seen again, and `count_by` may give a longer list a wider table of counts, of up to 4 MB for each part. It's quickest when the periods are close together. The worst case, with the times spread over all 9,999 years, takes about 1.2 s by day, for 3.4 million groups. `sort_times` normally needs about 2 MB for each core, and the times above are with AVX-512.
+Grouping allocates for a new period, or a new day of a week, and not for a value. An hour, a minute or a second may allocate once more when it's seen again, and `count_by` may give a longer list a wider table of counts, of up to 4 MB for each part. It's quickest when the periods are close together. With millions of groups it takes seconds: about 1.2 s by day with the times spread over all 9,999 years, and 2 to 3 s by minute or second over the ten years. `sort_times` normally needs about 2 MB for each core, and the times above are with AVX-512.
 
 The tables add about 170 KB to a program, and a call that can use several cores adds about 1 MB.
 
@@ -105,12 +105,14 @@ The tables add about 170 KB to a program, and a call that can use several cores 
 - They rely on what the tables for the calendar, parsing and printing hold, which every build checks item by item.
 - They rely on Stet's own sorts and parallel loops doing what they say.
 - `Groups` is proved with Int totals, and that includes its not panicking. `total_by` is proved with the totals and closures that this repository's programs pass. Other types of total, such as lists and texts, are only tested.
+- That a call never allocates is checked in this package's own native build, and not again in yours.
+- Your own `must not panic` can't use the package's proof. It refuses `count_by`, `total_by` and `sort_times`, and may refuse `truncate`, `plus` and `from_moment`. `must only panic explicitly` accepts them all.
 - `Groups.total` lends a place, so it can't have a claim. The claims are on `Groups.position`, which finds that place, and `count_by`'s proof goes through both.
 
 ## What's only tested
-- That `total_by` adds each time once, to its own period's total, joins the parts in order, and stops with the first failure. It's compared with `Groups`, and checked on ten million times.
+- That `total_by` adds each time once, to its own period's total, joins the parts that have that period in order, and fails with the first failure. It's compared with `Groups`, and checked on ten million times.
 - That grouping allocates nothing for a value. Tests count the bytes that `Groups`, `count_by` and `total_by` take as the same times repeat, with the periods close together and far apart. One part is proved: in `Groups`, a known day, month, quarter or year never reaches the code that adds to the index.
-- That ordinary input takes the fast paths. The proofs show that the answer is right on any path.
+- That the fast paths accept ordinary input. The proofs show that the answer is right on any path. No test has a time limit for grouping or sorting, so only the benchmarks would show that a call had stopped using one.
 - Which `Problem` a failure has, and that JSON uses the printed text.
 
-The tests also compare the package with a plain calendar, a plain parser and printer, and std's calendar. slow/as_a_dependency.sh proves two programs in a project that has added the package.
+The tests also compare the package with a plain calendar, a plain parser and printer, and std's calendar. test/callers_guards.sh checks that the generic code leaves no guard for a caller to prove, and slow/as_a_dependency.sh proves three programs in a project that has added the package.
