@@ -1,10 +1,7 @@
 # Notes
 
 ## Open questions about the spec
-- **Which years?** The spec speaks of an overflowing year, but gives no range. It's 1 to 9999 here, as in SQL and Python. Those have four digits in ISO 8601, and 0001-01-01 is a Monday, so every week has a start. The word has room for more.
-- **When does a week start?** On Monday, as in ISO 8601. Quarters start in January, April, July and October.
-- **Should a text that ends in `Z` be read?** The spec says no time zones, so `Z` and offsets are refused, and not dropped.
-- **Should `total_by`'s `empty` count just once?** It counts once for each part that has the period, as in any parallel fold. So if `empty` is an opening balance and `join` is a plain sum, a list of 131,072 times or more can give a larger total than `Groups` does. The README warns of it. The alternative is to share out the periods and not the list, which needs no `join`, but has every core read every time.
+None.
 
 ## Rules that must always hold
 1. Integer order is time order: the earlier of two times always has the smaller word.
@@ -13,7 +10,10 @@
 4. Adding months keeps my day and time, or lands on the month's last day if my day isn't in it.
 5. Adding a duration moves a time by exactly that much, and the difference gives it back.
 6. What's printed reads back as the same time.
-7. Grouping puts each timestamp in just one group, that of its own period, and allocates nothing per value.
+7. Grouping puts each timestamp in just one group, that of its own period. By any kind, with or without a range, it allocates nothing per value.
+8. The periods of a kind have no gap or overlap: every time is in just one, and the next begins a microsecond after its last.
+9. No two periods of one kind share a label.
+10. A report lists each period of its range once, in order, and its counts plus the number left out equal the number of times given.
 
 ## Other rules
 - A time prints with six decimal places if it has a fraction, and with none otherwise.
@@ -21,7 +21,11 @@
 - `24:00` and a leap second's `:60` are impossible times.
 - A month's last day isn't sticky: February 28 plus one month is March 28.
 - `months_since` is the most months that `plus_months` can go from the start toward the time without passing it, so January 31 to February 28 is one month.
-- A period with no values has no group. `Groups.total` adds its period even if the total is only read.
+- A period with no values has no group, though it has a row in a report. `Groups.total` adds its period even if the total is only read.
 - `total_by` splits a list of 131,072 times or more into two to four parts, by its size alone, so a total of floats is the same on every machine. It joins them in order.
 - A failure of `total_by`'s `add` stops only its own part. The others run to their end, so a panic in one of them still ends the call.
+- Totals by a kind or over a range split the list in the same places as `total_by`, and fail in the same way. Times outside the range count toward the list's size, and `add` isn't called for them.
+- Weeks chosen to begin on Monday are the same kind as plain weeks. A fiscal year that begins in January is still labeled `FY2027`, and a slot of 1,440 minutes `2027-01-07T00:00`.
+- A period that's cut short by the years 1 to 9999 isn't partial for that reason. The very last period is always partial, since a range's end is never in it.
+- A report whose start equals its end has no rows, even in the middle of a period.
 - The layout of the word never changes, since users store it.
