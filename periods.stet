@@ -2,7 +2,7 @@
 
 part of dateword
 
-// A kind of period. Weeks start on Monday, and quarters in January, April, July and October.
+// A plain kind of period. Weeks start on Monday, and quarters in January, April, July and October.
 pub type Unit = year | quarter | month | week | day | hour | minute | second
 
 // How many low bits of the word have no say in which period a time is in.
