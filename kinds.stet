@@ -71,6 +71,7 @@ pub inline fn Kind.periods_between(self, start: DateTime, end: DateTime) -> Int 
 }
 
 const earliest = DateTime(min_year, 1, 1)
+const latest = DateTime(max_year, 12, 31, 23, 59, 59, 999_999)
 
 // How many periods come before a time's.
 inline fn Kind.number_of(self, time: DateTime) -> Size {
@@ -87,10 +88,10 @@ fn Kind.start_of(self, number: Size) -> DateTime {
   if number == 0 { return earliest }
   match @rule {
     :plain(unit) => unit_start(unit, number)
-    :fiscal_years(month) => month_start(12 * number - months_cut(month))
-    :fiscal_quarters(month) => month_start(3 * number - months_cut(month) % 3)
-    :weeks(weekday) => second_start((7 * number - days_cut(weekday)) * 86_400)
-    :slots(minutes) => second_start(number * minutes * 60)
+    :fiscal_years(month) => after_months(12 * number - months_cut(month))
+    :fiscal_quarters(month) => after_months(3 * number - months_cut(month) % 3)
+    :weeks(weekday) => after_micros((7 * number - days_cut(weekday)) * micros_per_day)
+    :slots(minutes) => after_micros(number * minutes * 60_000_000)
   }
 }
 
@@ -100,24 +101,24 @@ inline fn days_cut(first_weekday: LaterWeekday) -> Int { 8 - Int(first_weekday) 
 
 inline fn unit_start(unit: Unit, number: Size) -> DateTime {
   match unit {
-    :year => month_start(12 * number)
-    :quarter => month_start(3 * number)
-    :month => month_start(number)
-    :week => second_start(number * 604_800)
-    :day => second_start(number * 86_400)
-    :hour => second_start(number * 3600)
-    :minute => second_start(number * 60)
-    :second => second_start(number)
+    :year => after_months(12 * number)
+    :quarter => after_months(3 * number)
+    :month => after_months(number)
+    :week => after_micros(number * 7 * micros_per_day)
+    :day => after_micros(number * micros_per_day)
+    :hour => after_micros(number * 3_600_000_000)
+    :minute => after_micros(number * 60_000_000)
+    :second => after_micros(number * micros_per_second)
   }
 }
 
 // The time that's this many months after the earliest.
-fn month_start(months: Int) -> DateTime {
+fn after_months(months: Int) -> DateTime {
   DateTime { word: layout.pack_date(min_year + months / 12, months % 12 + 1, 1) }
 }
 
-// The time that's this many seconds after the earliest.
-fn second_start(seconds: Int) -> DateTime {
-  date = almanac.date_of(seconds / 86_400)
-  DateTime { word: date + pack_micros(seconds % 86_400 * micros_per_second) }
+// The time that's this many microseconds after the earliest.
+fn after_micros(micros: Int) -> DateTime {
+  date = almanac.date_of(micros / micros_per_day)
+  DateTime { word: date + pack_micros(micros % micros_per_day) }
 }
