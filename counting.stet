@@ -12,18 +12,25 @@ internal fn part_count(size: Size) -> PartCount { (size / min_part_size).clamp(1
 
 // How many of the times are in each period, earliest first. A period that has none is left out.
 pub fn count_by(times: [DateTime], unit: Unit) -> List<Group<Int>> {
-  claim are_counts_of(result, times, unit)
+  claim are_counts_of(result, times, Kind.of(unit))
 
-  if times.size >= min_tally_size and tally_by(times, unit) is some(groups) { return groups }
+  count_by_kind(times, Kind.of(unit))
+}
 
-  var counts = Groups.new(unit, 0)
+// The same, for any kind of period.
+pub fn count_by_kind(times: [DateTime], kind: Kind) -> List<Group<Int>> {
+  claim are_counts_of(result, times, kind)
+
+  if times.size >= min_tally_size and tally_by(times, kind) is some(groups) { return groups }
+
+  var counts = Groups.by_kind(kind, 0)
   for at, time in times {
-    invariant every earlier in times[..at] { counts.starts.has(period_of(earlier, unit)) }
+    invariant every earlier in times[..at] { counts.starts.has(period_of(earlier, kind)) }
     invariant every n, start in counts.starts {
-      0 < counts.totals[n] == period_count(times[..at], unit, start)
+      0 < counts.totals[n] == period_count(times[..at], kind, start)
     }
 
-    proof starts_differ(counts.index, counts.starts, unit)
+    proof starts_differ(counts.index, counts.starts, kind)
     counts.total(time) += 1
   }
 
@@ -31,23 +38,23 @@ pub fn count_by(times: [DateTime], unit: Unit) -> List<Group<Int>> {
 }
 
 // Whether there's one group for each period that has a time, in order, with its number of times.
-spec fn are_counts_of(groups: [Group<Int>], times: [DateTime], unit: Unit) -> Bool {
+spec fn are_counts_of(groups: [Group<Int>], times: [DateTime], kind: Kind) -> Bool {
   are_in_order(groups)
     and (every time in times {
-      any group in groups { group.start == period_of(time, unit) }
+      any group in groups { group.start == period_of(time, kind) }
     })
-    and every group in groups { 0 < group.total == period_count(times, unit, group.start) }
+    and every group in groups { 0 < group.total == period_count(times, kind, group.start) }
 }
 
-spec fn period_count(times: [DateTime], unit: Unit, start: DateTime) -> Int {
-  times.count(time => period_of(time, unit) == start)
+spec fn period_count(times: [DateTime], kind: Kind, start: DateTime) -> Int {
+  times.count(time => period_of(time, kind) == start)
 }
 
-pub proof fn no_time_is_lost_or_counted_twice(times: [DateTime], unit: Unit) {
-  claim count_by(times, unit).sum(group => group.total) == times.size
+pub proof fn no_time_is_lost_or_counted_twice(times: [DateTime], kind: Kind) {
+  claim count_by_kind(times, kind).sum(group => group.total) == times.size
 
-  spec groups = count_by(times, unit)
-  counts_add_up(groups, times, unit)
+  spec groups = count_by_kind(times, kind)
+  counts_add_up(groups, times, kind)
 }
 
 // A tally is a Window with a count in each slot, which is quicker than finding a total through
@@ -59,10 +66,10 @@ const max_tally_size = (1 << 31) - 1
 const max_tally_slots = 1 << 20
 
 // Returns none if the periods are too far apart.
-fn tally_by(times: [DateTime], unit: Unit) -> List<Group<Int>>? {
-  claim if result is some(groups) { are_counts_of(groups, times, unit) }
+fn tally_by(times: [DateTime], kind: Kind) -> List<Group<Int>>? {
+  claim if result is some(groups) { are_counts_of(groups, times, kind) }
 
-  shift = shift_of(unit)
+  shift = kind.shift()
   max_slots = min(4 * times.size, max_tally_slots)
   parts = part_count(times.size)
   part_size = times.size / parts + 1
@@ -88,7 +95,7 @@ fn tally_by(times: [DateTime], unit: Unit) -> List<Group<Int>>? {
     a_time_is_in_a_tally(found, times, shift, time, first, end)
   }
 
-  groups_in(found, first, end, unit, proof_only(times))
+  groups_in(found, first, end, kind, proof_only(times))
 }
 
 // The groups for the keys from `first` up to `end`, which the tallies have counted in `times`.
@@ -96,22 +103,22 @@ inline fn groups_in(
   tallies: [Window?],
   first: Size,
   end: Int,
-  unit: Unit,
+  kind: Kind,
   times: ProofOnly<[DateTime]>,
 ) -> List<Group<Int>>? {
   proved require tallies.size <= max_parts, times.size <= 1 << 56, end <= 1 << 57
   proved require every key: Int {
-    total_at(tallies, key) == key_count(times, shift_of(unit), key)
+    total_at(tallies, key) == key_count(times, kind.shift(), key)
   }
 
-  proved require every time in times { first <= time.word >> shift_of(unit) < end }
+  proved require every time in times { first <= time.word >> kind.shift() < end }
 
-  claim if result is some(groups) { are_counts_of(groups, times, unit) }
+  claim if result is some(groups) { are_counts_of(groups, times, kind) }
 
-  shift = shift_of(unit)
+  shift = kind.shift()
   var groups = List<Group<Int>>()
   for key in first..end {
-    invariant are_counts_of(groups, times_below(times, shift, key), unit)
+    invariant are_counts_of(groups, times_below(times, shift, key), kind)
 
     count = count_at(tallies, key)
     if count <= 0 {
@@ -119,9 +126,9 @@ inline fn groups_in(
       continue
     }
 
-    // A week's days are counted apart, and come one after another.
+    // A period's keys, such as a week's days, are counted apart, and come one after another.
     time = try time_of(key, shift)
-    start = time.truncate(unit)
+    start = kind.truncate(time)
     spec before = groups
     if edit groups.last() is some(last) and last.start == start {
       last.total += count
@@ -129,7 +136,7 @@ inline fn groups_in(
       groups.push(Group { start, total: count })
     }
 
-    proof a_key_adds_its_count(groups, before, times, unit, time)
+    proof a_key_adds_its_count(groups, before, times, kind, time)
   }
 
   groups

@@ -12,7 +12,7 @@ pub data Group<Total> { start: DateTime, total: Total }
 //
 // Memory grows with the number of periods, and not with the number of values.
 pub type Groups<Total: Owned + Copy> {
-  internal readonly unit: Unit,
+  internal readonly kind: Kind,
   empty: Total,
   index: PeriodIndex,
 
@@ -20,13 +20,20 @@ pub type Groups<Total: Owned + Copy> {
   internal readonly starts: List<DateTime> = [],
   internal readonly totals: List<Total> = [],
 } where starts.size == totals.size
-  claim is_index_of(@index, @starts, @unit)
+  claim is_index_of(@index, @starts, @kind)
 
 // Each period's total starts as a copy of `empty`.
 pub fn Groups.new(unit: Unit, take empty: Total) -> Groups<Total> {
-  claim result.unit == unit, identical(result.empty, empty), result.starts.is_empty()
+  claim result.kind == Kind.of(unit), identical(result.empty, empty), result.starts.is_empty()
 
-  Groups { unit, empty, index: PeriodIndex(shift_of(unit)) }
+  Groups.by_kind(Kind.of(unit), empty)
+}
+
+// The same, for any kind of period.
+pub fn Groups.by_kind(kind: Kind, take empty: Total) -> Groups<Total> {
+  claim result.kind == kind, identical(result.empty, empty), result.starts.is_empty()
+
+  Groups { kind, empty, index: PeriodIndex(kind.shift()) }
 }
 
 // The total for the period that `time` is in, to change in place. A new period is added.
@@ -52,26 +59,27 @@ pub fn Groups.in_order(self) -> List<Group<Total>> {
 }
 
 inline fn Groups.position(edit self, time: DateTime) -> Size {
-  claim result < @totals.size, @starts[result] == period_of(time, @unit)
+  claim result < @totals.size, @starts[result] == period_of(time, @kind)
   claim @has_only_added(old self, time)
 
-  // Nothing before `look_up` allocates. A week or a shorter period than a day may need it again.
-  claim if @unit is :year | :quarter | :month | :day and (old @starts).has(period_of(time, @unit)) {
+  // Nothing before `look_up` allocates. Other kinds of period than these may need it again.
+  claim if @kind.rule is :plain(:year | :quarter | :month | :day)
+      and (old @starts).has(period_of(time, @kind)) {
     look_up never called
   }
 
-  proof a_start_is_its_own_period(time, @unit)
-  proof period_index.a_key_has_one_position(@index, time.word, period_of(time, @unit).word)
+  proof a_start_is_its_own_period(time, @kind)
+  proof period_index.a_key_has_one_position(@index, time.word, period_of(time, @kind).word)
   near = @index.in_window(time.word)
   if 0 <= near < @totals.size { return near }
   far = @index.in_pages(time.word)
   if far < @totals.size { return far }
-  known = look_up(edit @index, time, @unit, @totals.size, proof_only(@starts))
+  known = look_up(edit @index, time, @kind, @totals.size, proof_only(@starts))
   if known < @totals.size { return known }
 
   // Adding here, and not in `look_up`, makes the index in `total` plainly safe for any type of
   // total.
-  @starts.push(time.truncate(@unit))
+  @starts.push(@kind.truncate(time))
   @totals.push(@empty)
   @totals.size - 1
 }
@@ -80,43 +88,60 @@ inline fn Groups.position(edit self, time: DateTime) -> Size {
 fn look_up(
   edit index: PeriodIndex,
   time: DateTime,
-  unit: Unit,
+  kind: Kind,
   new: Size,
   starts: ProofOnly<List<DateTime>>,
 ) -> Size {
-  proved require is_index_of(index, starts, unit), new == starts.size, new != vacant
+  proved require is_index_of(index, starts, kind), new == starts.size, new != vacant
 
-  spec start = period_of(time, unit)
+  spec start = period_of(time, kind)
 
-  claim if result < new { starts[result] == start and is_index_of(index, starts, unit) }
+  claim if result < new { starts[result] == start and is_index_of(index, starts, kind) }
   claim if result >= new {
-    not starts.has(start) and is_index_of(index, starts + [start], unit)
+    not starts.has(start) and is_index_of(index, starts + [start], kind)
   }
 
-  proof a_start_is_its_own_period(time, unit)
+  proof a_start_is_its_own_period(time, kind)
   prove every other: DateTime {
-    if other.word >> index.shift == time.word >> index.shift { period_of(other, unit) == start }
+    if other.word >> index.shift == time.word >> index.shift { period_of(other, kind) == start }
   } by {
-    a_key_has_one_period(other, time, unit)
+    a_key_has_one_period(other, time, kind)
   }
 
   prove every other: DateTime {
-    if other.word >> index.shift == start.word >> index.shift { period_of(other, unit) == start }
+    if other.word >> index.shift == start.word >> index.shift { period_of(other, kind) == start }
   } by {
-    a_key_has_one_period(other, start, unit)
+    a_key_has_one_period(other, start, kind)
   }
 
-  if unit != :week { return index.get_or_put(time.word, new) }
+  if kind.is_one_key() { return index.get_or_put(time.word, new) }
 
-  // Each of a week's days has its own place in the index, so its Monday is only worked out once.
-  monday = index.get_or_put(time.truncate(:week).word, new)
-  index.get_or_put(time.word, monday)
+  // A slot can have hundreds of minutes, so a place for each would be nearly one for each value.
+  position = index.get_or_put(kind.truncate(time).word, new)
+  if kind.rule is :slots(_) { return position }
+
+  // Each of a week's days or a fiscal period's months has its own place in the index, so its start
+  // is only worked out once.
+  index.get_or_put(time.word, position)
 }
+
+// How many low bits of the word have no say in which period a time is in. The rest are its *key*.
+fn Kind.shift(self) -> Shift {
+  match @rule {
+    :plain(unit) => shift_of(unit)
+    :fiscal_years(_) | :fiscal_quarters(_) => layout.month_shift
+    :weeks(_) => layout.day_shift
+    :slots(minutes) => if minutes % 60 == 0 { layout.hour_shift } else { layout.minute_shift }
+  }
+}
+
+// Whether all of a period's times are sure to have the same key.
+inline fn Kind.is_one_key(self) -> Bool { @rule is :plain(unit) and unit != :week }
 
 // Whether all is as it was, apart from an empty total for `time`'s period if that had none.
 spec fn Groups.has_only_added(self, before: Groups<Total>, time: DateTime) -> Bool {
-  start = period_of(time, @unit)
-  @unit == before.unit
+  start = period_of(time, @kind)
+  @kind == before.kind
     and identical(@empty, before.empty)
     and if before.starts.has(start) {
       @starts == before.starts and identical(@totals, before.totals)
@@ -126,9 +151,9 @@ spec fn Groups.has_only_added(self, before: Groups<Total>, time: DateTime) -> Bo
 }
 
 // The start of a time's period. It's opaque since few proofs need to know how that's found.
-internal spec fn period_of(time: DateTime, unit: Unit) -> DateTime {
+internal spec fn period_of(time: DateTime, kind: Kind) -> DateTime {
   opaque
-  time.truncate(unit)
+  kind.truncate(time)
 }
 
 // Whether the groups are earliest first, with no period twice.

@@ -20,3 +20,12 @@ test "every time in a day that's been seen takes the path that can't allocate" {
   for day in days { counts.total(day) += 1 }
   expect days.all(day => 0 <= counts.index.in_window(day.plus(23h).word) < counts.totals.size)
 }
+
+test "so does every time in a fiscal period's month, or another week's day, that's been seen" {
+  days = List.filled_by(1000, n => DateTime(2020, 1, 1).plus_days(-n))
+  for kind in [Kind.fiscal_years(4), Kind.fiscal_quarters(2), Kind.weeks(7)] {
+    var counts = Groups.by_kind(kind, 0)
+    for day in days { counts.total(day) += 1 }
+    expect days.all(day => 0 <= counts.index.in_window(day.plus(23h).word) < counts.totals.size)
+  }
+}

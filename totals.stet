@@ -10,7 +10,7 @@ must only panic explicitly
 must terminate
 
 import parallel
-import ./dateword { DateTime, Group, Groups, Unit, are_in_order, part_count, period_of }
+import ./dateword { DateTime, Group, Groups, Kind, Unit, are_in_order, part_count, period_of }
 
 // A total of your own for each period, earliest first. `add` adds the item at a position in `times`
 // to its period's total. The list may be split, and where two parts have the same period, `join`
@@ -24,7 +24,22 @@ pub fn total_by<Total: Owned + Copy, E>(
   join: pure fn(edit Total, Total),
 ) -> List<Group<Total>> fails E {
   claim if succeeds {
-    are_in_order(result) and are_periods_of(result.map(group => group.start), times, unit)
+    are_in_order(result) and are_periods_of(result.map(group => group.start), times, Kind.of(unit))
+  }
+
+  total_by_kind(times, Kind.of(unit), empty, add, join)
+}
+
+// The same, for any kind of period.
+pub fn total_by_kind<Total: Owned + Copy, E>(
+  times: [DateTime],
+  kind: Kind,
+  take empty: Total,
+  add: pure fn(edit Total, Size) fails E,
+  join: pure fn(edit Total, Total),
+) -> List<Group<Total>> fails E {
+  claim if succeeds {
+    are_in_order(result) and are_periods_of(result.map(group => group.start), times, kind)
   }
 
   // These are the parts that `parallel.fold` would make, but a proof can't follow a fold.
@@ -33,20 +48,20 @@ pub fn total_by<Total: Owned + Copy, E>(
   prove bounds[0] == 0 and bounds[count] == times.size
   prove every n in 0..count { 0 <= bounds[n] <= bounds[n + 1] <= times.size }
   var parts =
-    parallel.filled_by(count, n => total_part(times, bounds[n], bounds[n + 1], unit, empty, add))
+    parallel.filled_by(count, n => total_part(times, bounds[n], bounds[n + 1], kind, empty, add))
 
   var all = parts.remove(0)
   for n, part in parts {
-    invariant all.unit == unit, are_periods_of(all.starts, times[..bounds[n + 1]], unit)
+    invariant all.kind == kind, are_periods_of(all.starts, times[..bounds[n + 1]], kind)
 
-    prove part.unit == unit
-      and are_periods_of(part.starts, times[bounds[n + 1]..bounds[n + 2]], unit)
+    prove part.kind == kind
+      and are_periods_of(part.starts, times[bounds[n + 1]..bounds[n + 2]], kind)
     join_part(edit all, part, join)
   }
 
   groups = all.in_order()
   spec starts = groups.map(group => group.start)
-  prove are_periods_of(all.starts, times, unit)
+  prove are_periods_of(all.starts, times, kind)
   prove every at, group in groups { starts[at] == group.start }
   prove every start in all.starts { starts.has(start) }
   prove every start in starts { all.starts.has(start) }
@@ -57,17 +72,17 @@ inline fn total_part<Total: Owned + Copy, E>(
   times: [DateTime],
   from: Int,
   to: Int,
-  unit: Unit,
+  kind: Kind,
   empty: Total,
   add: pure fn(edit Total, Size) fails E,
 ) -> Groups<Total> fails E {
   require 0 <= from <= to <= times.size
 
   claim if succeeds {
-    result.unit == unit and are_periods_of(result.starts, times[from..to], unit)
+    result.kind == kind and are_periods_of(result.starts, times[from..to], kind)
   }
 
-  var part = Groups.new(unit, empty)
+  var part = Groups.by_kind(kind, empty)
   for at in from..to { add(edit part.total(times[at]), at) }
 
   part
@@ -78,9 +93,9 @@ inline fn join_part<Total: Owned + Copy>(
   part: Groups<Total>,
   join: pure fn(edit Total, Total),
 ) {
-  proved require part.unit == all.unit
+  proved require part.kind == all.kind
 
-  claim all.unit == old all.unit
+  claim all.kind == old all.kind
   claim every start: DateTime {
     all.starts.has(start) == ((old all.starts).has(start) or part.starts.has(start))
   }
@@ -102,8 +117,8 @@ inline fn join_part<Total: Owned + Copy>(
 }
 
 // Whether these are the starts of all the times' periods, and of no others.
-spec fn are_periods_of(starts: [DateTime], times: [DateTime], unit: Unit) -> Bool {
-  (every time in times { starts.has(period_of(time, unit)) }) and every start in starts {
-    any time in times { start == period_of(time, unit) }
+spec fn are_periods_of(starts: [DateTime], times: [DateTime], kind: Kind) -> Bool {
+  (every time in times { starts.has(period_of(time, kind)) }) and every start in starts {
+    any time in times { start == period_of(time, kind) }
   }
 }

@@ -125,80 +125,80 @@ proof fn a_key_adds_its_count(
   groups: [Group<Int>],
   before: [Group<Int>],
   times: [DateTime],
-  unit: Unit,
+  kind: Kind,
   time: DateTime,
 ) {
-  spec (shift, start, last) = (shift_of(unit), period_of(time, unit), before.size - 1)
+  spec (shift, start, last) = (kind.shift(), period_of(time, kind), before.size - 1)
   spec key = time.word >> shift
   spec count = key_count(times, shift, key)
   spec (done, all) = (times_below(times, shift, key), times_below(times, shift, key + 1))
   spec is_joined = last >= 0 and before[last].start == start
 
-  require count > 0, are_counts_of(before, done, unit)
+  require count > 0, are_counts_of(before, done, kind)
   require groups.size == before.size + Int(not is_joined),
     groups[..groups.size - 1] == before[..groups.size - 1]
   require groups[groups.size - 1].start == start
   require groups[groups.size - 1].total == count + if is_joined { before[last].total } else { 0 }
 
-  claim are_counts_of(groups, all, unit)
+  claim are_counts_of(groups, all, kind)
 
   prove every other in times {
-    if other.word >> shift == key { period_of(other, unit) == start }
+    if other.word >> shift == key { period_of(other, kind) == start }
   } by {
-    a_key_has_one_period(other, time, unit)
+    a_key_has_one_period(other, time, kind)
   }
 
-  prove every other in done { period_of(other, unit).word <= start.word } by {
-    periods_keep_order(other, time, unit)
+  prove every other in done { period_of(other, kind).word <= start.word } by {
+    periods_keep_order(other, time, kind)
   }
 
   prove every group in before { group.start.word <= start.word }
 
   prove are_in_order(groups)
-  prove is_joined or every other in done { period_of(other, unit) != start }
-  prove is_joined or period_count(done, unit, start) == 0
+  prove is_joined or every other in done { period_of(other, kind) != start }
+  prove is_joined or period_count(done, kind, start) == 0
   prove every group in groups {
-    period_count(all, unit, group.start)
-      == period_count(done, unit, group.start) + if group.start == start { count } else { 0 }
+    period_count(all, kind, group.start)
+      == period_count(done, kind, group.start) + if group.start == start { count } else { 0 }
   } by {
-    one_more_key(times, unit, key, start, group.start)
+    one_more_key(times, kind, key, start, group.start)
   }
 
-  prove every group in groups { 0 < group.total == period_count(all, unit, group.start) }
+  prove every group in groups { 0 < group.total == period_count(all, kind, group.start) }
   prove every group in before {
     any other in groups { other.start == group.start }
   }
 
-  prove every other in all { done.has(other) or period_of(other, unit) == start }
+  prove every other in all { done.has(other) or period_of(other, kind) == start }
 }
 
-proof fn one_more_key(times: [DateTime], unit: Unit, key: Int, start: DateTime, other: DateTime) {
-  spec shift = shift_of(unit)
+proof fn one_more_key(times: [DateTime], kind: Kind, key: Int, start: DateTime, other: DateTime) {
+  spec shift = kind.shift()
 
   require every time in times {
-    if time.word >> shift == key { period_of(time, unit) == start }
+    if time.word >> shift == key { period_of(time, kind) == start }
   }
 
-  claim period_count(times_below(times, shift, key + 1), unit, other)
-    == period_count(times_below(times, shift, key), unit, other)
+  claim period_count(times_below(times, shift, key + 1), kind, other)
+    == period_count(times_below(times, shift, key), kind, other)
       + if other == start { key_count(times, shift, key) } else { 0 }
 }
 
-proof fn counts_add_up(groups: [Group<Int>], times: [DateTime], unit: Unit) {
+proof fn counts_add_up(groups: [Group<Int>], times: [DateTime], kind: Kind) {
   require are_in_order(groups)
   require every time in times {
-    any group in groups { group.start == period_of(time, unit) }
+    any group in groups { group.start == period_of(time, kind) }
   }
 
   decreases times.size
 
-  claim groups.sum(group => period_count(times, unit, group.start)) == times.size
+  claim groups.sum(group => period_count(times, kind, group.start)) == times.size
 
   if times.last() is some(last) {
     spec rest = times[..times.size - 1]
-    counts_add_up(groups, rest, unit)
-    prove groups.sum(group => period_count(times, unit, group.start))
-      == groups.sum(group => period_count(rest, unit, group.start))
-        + groups.sum(group => Int(group.start == period_of(last, unit)))
+    counts_add_up(groups, rest, kind)
+    prove groups.sum(group => period_count(times, kind, group.start))
+      == groups.sum(group => period_count(rest, kind, group.start))
+        + groups.sum(group => Int(group.start == period_of(last, kind)))
   }
 }

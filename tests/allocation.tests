@@ -1,8 +1,9 @@
 // Grouping may allocate for a period, but not for a value. So these repeat a list of times, and
 // expect more repeats to take not one more byte.
-import dateword { DateTime, Groups, Unit, count_by }
+import dateword { DateTime, Groups, Kind, Unit, count_by, count_by_kind }
 import sim
-import dateword/totals { total_by }
+import dateword/totals { total_by, total_by_kind }
+import ./kind_model { all_choices, slot_lengths }
 import ./model { Sample }
 
 // These reach the window alone, the window and a few strays, and the pages or the Map alone.
@@ -88,4 +89,45 @@ test "totaling a long list takes no more memory for more values" {
   expect bytes_to_total(times.repeat(2 * full_repeats), unit)
     == bytes_to_total(times.repeat(full_repeats), unit)
     > 0
+}
+
+test "Groups of any kind allocates nothing for times that it has seen" {
+  times = times_of(each(Spread.all))
+  for choice in all_choices() {
+    var counts = Groups.by_kind(choice.kind(), 0)
+    for time in times.repeat(times.size) { counts.total(time) += 1 }
+    expect sim.bytes_allocated(() => {
+      for time in times { counts.total(time.plus(5ms)) += 1 }
+    }) == 0
+  }
+}
+
+test "Groups allocates nothing for the other minutes of a slot that it has seen" {
+  (times, minutes) = (times_of(each(Spread.all))[..16], slot_lengths[each(0..36)])
+  kind = Kind.slots(minutes)
+  var counts = Groups.by_kind(kind, 0)
+  for time in times.repeat(times.size) { counts.total(time) += 1 }
+
+  expect sim.bytes_allocated(() => {
+    for time in times {
+      for n in 0..minutes { counts.total(kind.truncate(time).plus(n * 1m)) += 1 }
+    }
+  }) == 0
+}
+
+fn own_kinds() -> List<Kind> {
+  [Kind.fiscal_years(4), Kind.fiscal_quarters(2), Kind.weeks(7), Kind.slots(90)]
+}
+
+test "a long list takes no more memory for more values by a business's own periods" {
+  (times, kind) = (times_of(each(Spread.all)), own_kinds()[each(0..4)])
+  [fewer, more] = [full_repeats, 2 * full_repeats].map(repeats => {
+    all = times.repeat(repeats)
+    sim.bytes_allocated(() => {
+      _ = count_by_kind(all, kind)
+      _ = total_by_kind(all, kind, 0, (edit sum, _) => { sum += 1 }, (edit sum, n) => { sum += n })
+    })
+  }) else panic("two sizes")
+
+  expect more == fewer > 0
 }
