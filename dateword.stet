@@ -7,7 +7,7 @@ must not panic
 must terminate
 
 part counting, differences, durations, groups, kinds, months, parsing, periods, printing
-part labels, reporting_periods, sorting
+part labels, report_counts, reporting_periods, reports, sorting
 part proofs/counting, proofs/groups, proofs/parsing, proofs/printing, proofs/sorting
 
 import parallel
