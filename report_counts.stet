@@ -12,15 +12,67 @@ pub fn count_report(times: [DateTime], kind: Kind, start: DateTime, end: DateTim
 
 // A count for each row, and then one for the times that are left out.
 fn count_rows(times: [DateTime], span: Span) -> List<Int> {
+  key_rows = span.key_rows(min(times.size, max_key_rows))
+
   // Each part has a count for every row, which takes too much memory if there are millions.
   parts = if span.size > max_tally_slots { 1 } else { part_count(times.size) }
   part_size = times.size / parts + 1
-  found = parallel.filled_by(parts, n => count_part(times.chunk_up_to(n, part_size), span))
+  found =
+    parallel.filled_by(parts, n => count_part(times.chunk_up_to(n, part_size), span, key_rows))
   List.filled_by(span.size + 1, row => found.sum(counts => counts[row]))
 }
 
-fn count_part(times: [DateTime], span: Span) -> List<Int> {
-  var counts = List.filled(span.size + 1, 0)
-  for time in times { counts[span.row_of(time)] += 1 }
+fn count_part(times: [DateTime], span: Span, key_rows: List<u32>?) -> List<Int> {
+  done = if key_rows is none { 0 } else { times.size / 4 * 4 }
+  var counts = if key_rows is some(rows) {
+    count_by_key(times[..done], span, rows)
+  } else {
+    List.filled(span.size + 1, 0)
+  }
+
+  for time in times[done..] { counts[span.row_of(time)] += 1 }
+
   counts
+}
+
+// In a log, each time adds to the count that the one before did, and has to wait for it. So a row
+// has four counts, which take turns.
+fn count_by_key(times: [DateTime], span: Span, key_rows: [u32]) -> List<Int> {
+  require key_rows.size == span.key_count() + 1, every row in key_rows { row <= span.size }
+
+  shift = span.kind.shift()
+  var counts = List.filled(span.size + 1, [0; 4])
+  for four in 0..times.size / 4 {
+    for turn in 0..4 {
+      counts[key_rows[span.key_place(times[4 * four + turn], shift)]][turn] += 1
+    }
+  }
+
+  counts.map(turns => turns[0] + turns[1] + turns[2] + turns[3])
+}
+
+// This is enough for all the years' months, or 500 years of days.
+const max_key_rows = 1 << 18
+
+// A table of `row_of` by `key_place`, which is several times quicker than working a row out. It's
+// none if the range has more than `max_keys`.
+fn Span.key_rows(self, max_keys: Size) -> List<u32>? {
+  if @key_count() > max_keys { return none }
+
+  shift = @kind.shift()
+  List.filled_by(@key_count() + 1, place => {
+    // The start's key may begin before the start, and some keys aren't a time at all.
+    time = time_of((@start.word >> shift) + place - 1, shift)
+    u32(if place > 0 and time is some(first) { @row_of(max(first, @start)) } else { @size })
+  })
+}
+
+inline fn Span.key_count(self) -> Size {
+  (@end.word >> @kind.shift()) - (@start.word >> @kind.shift()) + 1
+}
+
+// Counts the range's keys from 1, and is 0 for a time outside it. That takes no branch, since a
+// processor can't predict which times of a shuffled list are inside.
+inline fn Span.key_place(self, time: DateTime, shift: Shift) -> Int {
+  ((time.word >> shift) - ((@start.word >> shift) - 1)) & -Int(@has(time))
 }

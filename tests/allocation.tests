@@ -1,6 +1,6 @@
 // Grouping may allocate for a period, but not for a value. So these repeat a list of times, and
 // expect more repeats to take not one more byte.
-import dateword { DateTime, Groups, Kind, Unit, count_by, count_by_kind }
+import dateword { DateTime, Groups, Kind, Unit, count_by, count_by_kind, count_report }
 import sim
 import dateword/totals { total_by, total_by_kind }
 import ./kind_model { all_choices, slot_lengths }
@@ -130,4 +130,15 @@ test "a long list takes no more memory for more values by a business's own perio
   }) else panic("two sizes")
 
   expect more == fewer > 0
+}
+
+// Every time is in its own second, and the range has none of them, some or all.
+test "a report takes no more memory for more values, inside its range or outside" {
+  (kind, start) = (own_kinds()[each(0..4)], DateTime(2024, 1, each(1, 20, 31)))
+  bytes = [1, 2].map(step => {
+    times = List.filled_by(step << 18, n => DateTime(2024, 1, 1).plus(n * 8s / step))
+    sim.bytes_allocated(() => { _ = count_report(times, kind, start, DateTime(2024, 2, 1)) })
+  })
+
+  expect bytes[1] == bytes[0] > 0
 }
