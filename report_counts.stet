@@ -7,7 +7,12 @@ pub fn count_report(times: [DateTime], kind: Kind, start: DateTime, end: DateTim
     fails RangeProblem {
   span = Span(kind, start, end)
   counts = count_rows(times, span)
-  Report { rows: span.rows(at => counts[at]), left_out: counts[span.size] }
+  rows = List.filled_by(span.size, at => {
+    (period, is_partial) = span.heading(at)
+    Row { period, is_partial, total: counts[at] }
+  })
+
+  Report { rows, left_out: counts[span.size] }
 }
 
 // A count for each row, and then one for the times that are left out.
@@ -38,7 +43,7 @@ fn count_part(times: [DateTime], span: Span, key_rows: List<u32>?) -> List<Int> 
 // In a log, each time adds to the count that the one before did, and has to wait for it. So a row
 // has four counts, which take turns.
 fn count_by_key(times: [DateTime], span: Span, key_rows: [u32]) -> List<Int> {
-  require key_rows.size == span.key_count() + 1, every row in key_rows { row <= span.size }
+  proved require key_rows.size == span.key_count() + 1, every row in key_rows { row <= span.size }
 
   shift = span.kind.shift()
   var counts = List.filled(span.size + 1, [0; 4])

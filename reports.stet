@@ -23,11 +23,11 @@ RangeProblem is Shown {
 
 // A range from `start` up to but not including `end`, and the periods that overlap it.
 internal type Span {
-  kind: Kind,
+  internal readonly kind: Kind,
   start: DateTime,
   end: DateTime,
   first: Size,  // The number of the first row's period.
-  size: Size where it <= max_rows,
+  internal readonly size: Size where it <= max_rows,
 }
 
 internal fn Span.new(kind: Kind, start: DateTime, end: DateTime) -> Span fails RangeProblem {
@@ -40,7 +40,7 @@ internal fn Span.new(kind: Kind, start: DateTime, end: DateTime) -> Span fails R
 }
 
 // One comparison does for both ends, since the difference wraps for a time before the start.
-internal inline fn Span.has(self, time: DateTime) -> Bool {
+inline fn Span.has(self, time: DateTime) -> Bool {
   u64.wrap(time.word - @start.word) < u64(@end.word - @start.word)
 }
 
@@ -49,17 +49,36 @@ inline fn Span.row_of(self, time: DateTime) -> Size {
   if @has(time) { @kind.number_of(time) - @first } else { @size }
 }
 
-internal fn Span.rows<Total: Owned + Copy>(self, total_of: fn(Size) -> Total) -> List<Row<Total>> {
-  List.filled_by(@size, at => {
-    period = @period(at)
-    Row { period, is_partial: @is_partial(period), total: total_of(at) }
-  })
+// For each row, where its period's start is in `starts`, or `vacant` if it isn't there.
+internal fn Span.positions_in(self, starts: [DateTime]) -> List<Size> {
+  var positions = List.filled(@size, vacant)
+  for at, start in starts { positions[@kind.number_of(start) - @first] = at }
+  positions
 }
 
-fn Span.period(self, row: Size) -> Period { Period { kind: @kind, number: @first + row } }
+internal const block_size = 256
 
-// Only the first row and the last can reach outside, so the others' ends aren't worked out.
-fn Span.is_partial(self, period: Period) -> Bool {
-  (period.number == @first and period.first() < @start)
-    or (period.number == @first + @size - 1 and period.last() >= @end)
+// Lists the positions of the times that are in the range, and returns how many there are. That
+// takes no branch, since a processor can't predict which times of a shuffled list are inside.
+internal fn Span.find_inside(self, block: [DateTime], edit inside: [u8; block_size]) -> Size {
+  require block.size <= block_size
+
+  claim result <= block.size, every n in 0..result { inside[n] < block.size }
+
+  var count = 0
+  for at, time in block {
+    inside[count] = u8(at)
+    count += Int(@has(time))
+  }
+
+  count
+}
+
+// A row's period, and whether it's partial.
+internal fn Span.heading(self, row: Size) -> (Period, Bool) {
+  proved require row < @size
+
+  // Only the first row and the last can reach outside, so the others' ends aren't worked out.
+  period = Period { kind: @kind, number: @first + row }
+  (period, (row == 0 and period.first() < @start) or (row == @size - 1 and period.last() >= @end))
 }

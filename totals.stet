@@ -10,7 +10,10 @@ must only panic explicitly
 must terminate
 
 import parallel
-import ./dateword { DateTime, Group, Groups, Kind, Unit, are_in_order, part_count, period_of }
+import ./dateword {
+  DateTime, Group, Groups, Kind, PartCount, RangeProblem, Report, Row, Span, Unit, are_in_order,
+  block_size, part_count, period_of,
+}
 
 // A total of your own for each period, earliest first. `add` adds the item at a position in `times`
 // to its period's total. The list may be split, and where two parts have the same period, `join`
@@ -42,9 +45,8 @@ pub fn total_by_kind<Total: Owned + Copy, E>(
     are_in_order(result) and are_periods_of(result.map(group => group.start), times, kind)
   }
 
-  // These are the parts that `parallel.fold` would make, but a proof can't follow a fold.
   count = part_count(times.size)
-  bounds = List.filled_by(count + 1, n => min(n * times.size.ceil_div(count), times.size))
+  bounds = part_bounds(times.size, count)
   prove bounds[0] == 0 and bounds[count] == times.size
   prove every n in 0..count { 0 <= bounds[n] <= bounds[n + 1] <= times.size }
   var parts =
@@ -68,6 +70,42 @@ pub fn total_by_kind<Total: Owned + Copy, E>(
   groups
 }
 
+// A total of your own for each period from `start` up to but not including `end`. It's `empty` for
+// a period with no times. `add` and `join` are as for `total_by`, and a time outside the range
+// isn't passed to `add`.
+pub fn total_report<Total: Owned + Copy, E>(
+  times: [DateTime],
+  kind: Kind,
+  start: DateTime,
+  end: DateTime,
+  take empty: Total,
+  add: pure fn(edit Total, Size) fails E,
+  join: pure fn(edit Total, Total),
+) -> Report<Total> fails RangeProblem | E {
+  span = Span(kind, start, end)
+  count = part_count(times.size)
+  bounds = part_bounds(times.size, count)
+  var parts =
+    parallel.filled_by(count, n => total_inside(times, bounds[n], bounds[n + 1], span, empty, add))
+
+  left_out = parts.sum(((_, outside)) => outside)
+  var all = parts.remove(0).0
+  for (part, _) in parts { join_part(edit all, part, join) }
+
+  positions = span.positions_in(all.starts)
+  rows = List.filled_by(positions.size, at => {
+    (period, is_partial) = span.heading(at)
+    Row { period, is_partial, total: all.totals.get(positions[at]) else empty }
+  })
+
+  Report { rows, left_out }
+}
+
+// These are the parts that `parallel.fold` would make, but a proof can't follow a fold.
+inline fn part_bounds(size: Size, count: PartCount) -> List<Int> {
+  List.filled_by(count + 1, n => min(n * size.ceil_div(count), size))
+}
+
 inline fn total_part<Total: Owned + Copy, E>(
   times: [DateTime],
   from: Int,
@@ -86,6 +124,28 @@ inline fn total_part<Total: Owned + Copy, E>(
   for at in from..to { add(edit part.total(times[at]), at) }
 
   part
+}
+
+// Returns the totals of the part's times that are in the range, and how many others it has.
+inline fn total_inside<Total: Owned + Copy, E>(
+  times: [DateTime],
+  from: Int,
+  to: Int,
+  span: Span,
+  empty: Total,
+  add: pure fn(edit Total, Size) fails E,
+) -> (Groups<Total>, Size) fails E {
+  require 0 <= from <= to <= times.size
+
+  var part = Groups.by_kind(span.kind, empty), left_out = 0, inside = [u8(0); block_size]
+  for first in from..to by block_size {
+    block = times[first..min(first + block_size, to)]
+    count = span.find_inside(block, edit inside)
+    for at in inside[..count] { add(edit part.total(block[at]), first + at) }
+    left_out += block.size - count
+  }
+
+  (part, left_out)
 }
 
 inline fn join_part<Total: Owned + Copy>(

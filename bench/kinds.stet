@@ -1,7 +1,7 @@
 // Times the grouping of ten million timestamps by a business's own periods, beside the plain ones.
 import dateword { DateTime, Groups, Kind, count_by_kind, count_report, sort_times }
 import random
-import dateword/totals { total_by_kind }
+import dateword/totals { total_by_kind, total_report }
 
 const size = 10_000_000
 
@@ -36,6 +36,21 @@ fn time_kind(name: Str, times: [DateTime], kind: Kind) {
       .sum(group => group.total)
   })
 
+  for start in range_starts {
+    line += best_ms(() => {
+      report = total_report(
+        times,
+        kind,
+        start,
+        end,
+        0,
+        (edit n, _) => { n += 1 },
+        (edit n, more) => { n += more },
+      )
+      report.rows.sum(row => row.total) + report.left_out
+    })
+  }
+
   line += best_ms(() => {
     var counts = Groups.by_kind(kind, 0)
     for time in times { counts.total(time) += 1 }
@@ -46,7 +61,7 @@ fn time_kind(name: Str, times: [DateTime], kind: Kind) {
 }
 
 fn time_kinds(order: Str, times: [DateTime]) {
-  columns = ["count", "all", "half", "tenth", "total", "Groups"]
+  columns = ["count", "all", "half", "tenth", "total", "all", "half", "tenth", "Groups"]
   Console.print(order.pad_end(16) + columns.map(column => column.pad_start(9)).join(""))
   time_kind("quarter", times, Kind.of(:quarter))
   time_kind("fiscal quarter", times, Kind.fiscal_quarters(2))

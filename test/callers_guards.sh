@@ -7,7 +7,7 @@ mkdir -p tmp
 program=tmp/callers_guards.stet
 trap 'rm -f "$program"' EXIT
 
-# Prints code that groups both ways, given an empty total, how to add to one and how to join two.
+# Prints code that groups in each way, given an empty total, how to add to one and how to join two.
 group() {
   cat <<END
   for unit in Unit.all {
@@ -21,15 +21,18 @@ group() {
   }
 
   _ = total_by(times, :week, $1, (edit sum, at) => { $2 }, (edit sum, more) => { $3 })
+  _ = total_by_kind(times, kind, $1, (edit sum, at) => { $2 }, (edit sum, more) => { $3 })
+  _ = total_report(times, kind, start, end, $1, (edit sum, at) => { $2 }, (edit sum, more) => { $3 })
 END
 }
 
 cat > "$program" <<END
-import dateword { DateTime, Groups, Unit }
-import dateword/totals { total_by }
+import dateword { DateTime, Groups, Kind, Unit }
+import dateword/totals { total_by, total_by_kind, total_report }
 
 fn main() {
   times = Env.args().map(arg => DateTime.parse(arg.bytes))
+  (kind, start, end) = (Kind.slots(times.size), times[0], times[1])
 $(group '0' 'sum += times[at].since(times[0]).ms() * at' 'sum += more')
 $(group '(0.0, false)' 'sum = (F64(at), true)' 'sum = more')
 $(group 'Text("")' 'times[at].add_to(edit sum)' 'sum.add(more)')

@@ -2,7 +2,7 @@
 // expect more repeats to take not one more byte.
 import dateword { DateTime, Groups, Kind, Unit, count_by, count_by_kind, count_report }
 import sim
-import dateword/totals { total_by, total_by_kind }
+import dateword/totals { total_by, total_by_kind, total_report }
 import ./kind_model { all_choices, slot_lengths }
 import ./model { Sample }
 
@@ -134,10 +134,22 @@ test "a long list takes no more memory for more values by a business's own perio
 
 // Every time is in its own second, and the range has none of them, some or all.
 test "a report takes no more memory for more values, inside its range or outside" {
-  (kind, start) = (own_kinds()[each(0..4)], DateTime(2024, 1, each(1, 20, 31)))
+  kind = own_kinds()[each(0..4)]
+  (start, end) = (DateTime(2024, 1, each(1, 20, 31)), DateTime(2024, 2, 1))
   bytes = [1, 2].map(step => {
     times = List.filled_by(step << 18, n => DateTime(2024, 1, 1).plus(n * 8s / step))
-    sim.bytes_allocated(() => { _ = count_report(times, kind, start, DateTime(2024, 2, 1)) })
+    sim.bytes_allocated(() => {
+      _ = count_report(times, kind, start, end)
+      _ = total_report(
+        times,
+        kind,
+        start,
+        end,
+        0,
+        (edit n, _) => { n += 1 },
+        (edit n, more) => { n += more },
+      )
+    })
   })
 
   expect bytes[1] == bytes[0] > 0

@@ -1,5 +1,6 @@
-import dateword { DateTime, Kind, Report, count_report }
+import dateword { DateTime, Kind, Report, Row, count_report }
 import random
+import dateword/totals { total_report }
 import ./kind_model { Choice, all_choices, first_time, last_time }
 import ./model { Sample }
 
@@ -22,6 +23,27 @@ test "a day with no orders has a row, and orders outside the range are left out"
   expect report.left_out == 2
 }
 
+const amounts = [10, 20, 30, 40, 50, 60]
+
+fn sum_orders(kind: Kind, start: DateTime, end: DateTime) -> Report<Int> {
+  total_report(
+    orders,
+    kind,
+    start,
+    end,
+    0,
+    (edit sum, at) => { sum += amounts[at] },
+    (edit sum, more) => { sum += more },
+  )
+}
+
+test "a report can have totals of the caller's own" {
+  report = sum_orders(Kind.of(:day), DateTime(2027, 1, 4, 12), DateTime(2027, 1, 8))
+  expect lines(report)
+    == ["2027-01-04 30 partial", "2027-01-05 70", "2027-01-06 0", "2027-01-07 50"]
+  expect report.left_out == 2
+}
+
 test "no times still give every row" {
   report = count_report([], Kind.fiscal_quarters(10), DateTime(2026, 10, 1), DateTime(2027, 5, 1))
   expect lines(report) == ["FY2027-Q1 0", "FY2027-Q2 0", "FY2027-Q3 0 partial"]
@@ -31,11 +53,13 @@ test "no times still give every row" {
 test "a start that equals the end gives no rows" {
   time = each(DateTime(2027, 1, 5, 10), DateTime(2027, 1, 5), first_time, last_time)
   expect count_report(orders, Kind.of(:day), time, time) == Report { rows: [], left_out: 6 }
+  expect sum_orders(Kind.of(:day), time, time) == Report { rows: [], left_out: 6 }
 }
 
 test "an end before the start is reported" {
   (start, end) = (DateTime(2027, 1, 5), each(DateTime(2027, 1, 4), DateTime(2027, 1, 5).minus(1us)))
   expect count_report(orders, Kind.of(:day), start, end) fails :end_before_start
+  expect sum_orders(Kind.of(:day), start, end) fails :end_before_start
 }
 
 // test/ten_million.stet has the largest range that's allowed.
@@ -47,6 +71,7 @@ test "a range of too many rows is reported" {
   )
 
   expect count_report(orders, Kind.of(:second), start, end) fails :too_many_rows
+  expect sum_orders(Kind.of(:second), start, end) fails :too_many_rows
 }
 
 test "a period that's cut short is only partial if the range cuts it too" {
@@ -73,6 +98,26 @@ fn expect_as_by_hand(times: [DateTime], choice: Choice, start: DateTime, end: Da
   expect report.rows.map(row => (row.period.first(), row.is_partial, row.total)) == expected
   expect report.rows.all(row => row.period.kind == choice.kind())
   expect report.left_out == times.size - inside.size
+
+  // Each total lists its times' positions, so it shows one that's lost, repeated or out of order.
+  totals = total_report(
+    times,
+    choice.kind(),
+    start,
+    end,
+    List<Int>(),
+    (edit positions, n) => positions.push(n),
+    (edit positions, later) => positions.extend(later),
+  )
+
+  expect totals.left_out == report.left_out and totals.rows.size == report.rows.size
+  for n, row in totals.rows {
+    expect Row { period: row.period, is_partial: row.is_partial, total: row.total.size }
+      == report.rows[n]
+    (first, last) = (max(row.period.first(), start), row.period.last())
+    expect row.total.all(position => first <= times[position] <= last and times[position] < end)
+    for i in 1..row.total.size { expect row.total[i - 1] < row.total[i] }
+  }
 }
 
 // A time near where a period starts or ends, or well inside it, if that period is in range.
@@ -108,4 +153,55 @@ test "a long list is reported as by hand" {
   if each(true, false) { rng.shuffle(edit times) }
   choice = each(Choice.fiscal_quarters(2), :weeks(7), :unit(:hour), :slots(22))
   expect_as_by_hand(times, choice, DateTime(2024, 1, 10, 9, 30), DateTime(2024, 8, 1, 0, 0, 1))
+}
+
+// Each total spells out the calls that made it. The list has four parts, and the filler is outside.
+test "a row's total joins just the parts that have a time in it, in order" {
+  part_size = 1 << 16
+  var times = List.filled(4 * part_size, DateTime(2027, 1, 1))
+  for (at, day) in [
+    (5, 2),
+    (6, 2),
+    (part_size - 1, 1),
+    (part_size, 4),
+    (3 * part_size, 4),
+    (2 * part_size, 2),
+  ] {
+    times[at] = DateTime(2027, 1, day, 12)
+  }
+
+  report = total_report(
+    times,
+    Kind.of(:day),
+    DateTime(2027, 1, 1, 12),
+    DateTime(2027, 1, 5),
+    Text("empty"),
+    (edit total, at) => { total = "add({total}, {at})" },
+    (edit total, later) => { total = "join({total}, {later})" },
+  )
+
+  expect report.left_out == times.size - 6
+  expect report.rows.map(row => row.total) == [
+    "add(empty, 65535)",
+    "join(add(add(empty, 5), 6), add(empty, 131072))",
+    "empty",
+    "join(add(empty, 65536), add(empty, 196608))",
+  ]
+}
+
+type Refund { at: Int }
+
+test "a report stops with the first failure in its range" {
+  times = List.filled_by(270_001, n => DateTime(2023, 12, 1).plus(n * 97s))
+  expect total_report(
+    times,
+    Kind.weeks(7),
+    times[100_000],
+    times[270_000],
+    0,
+    (edit sum, at) => {
+      if at % 50_000 == 49_999 { fail Refund { at } } else { sum += 1 }
+    },
+    (edit sum, more) => { sum += more },
+  ) fails Refund { at: 149_999 }
 }
