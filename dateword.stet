@@ -8,7 +8,8 @@ must terminate
 
 part counting, differences, durations, groups, kinds, months, parsing, periods, printing
 part labels, report_counts, reporting_periods, reports, sorting
-part proofs/counting, proofs/groups, proofs/parsing, proofs/printing, proofs/sorting
+part proofs/counting, proofs/groups, proofs/kinds, proofs/parsing, proofs/printing
+part proofs/reports, proofs/sorting
 
 import parallel
 import sorted/numbers

@@ -40,33 +40,62 @@ pub inline fn Kind.of(unit: Unit) -> Kind { Kind { rule: :plain(unit) } }
 
 // Years that begin on the first of a month, from 1 for January.
 pub fn Kind.fiscal_years(first_month: Int) -> Kind fails KindProblem {
+  claim succeeds == (1 <= first_month <= 12)
+  claim if succeeds { result.rule is :fiscal_years(month) and month == first_month }
+
   Kind { rule: :fiscal_years(Month.of(first_month) else fail :impossible_month) }
 }
 
 // The quarters of those years.
 pub fn Kind.fiscal_quarters(first_month: Int) -> Kind fails KindProblem {
+  claim succeeds == (1 <= first_month <= 12)
+  claim if succeeds {
+    result.rule is :fiscal_quarters(month) and month == first_month
+  }
+
   Kind { rule: :fiscal_quarters(Month.of(first_month) else fail :impossible_month) }
 }
 
 // Weeks that begin on a weekday, from 1 for Monday to 7 for Sunday.
 pub fn Kind.weeks(first_weekday: Int) -> Kind fails KindProblem {
+  claim succeeds == (1 <= first_weekday <= 7)
+  claim if succeeds and first_weekday == 1 { result == Kind.of(:week) }
+  claim if succeeds and first_weekday > 1 {
+    result.rule is :weeks(weekday) and weekday == first_weekday
+  }
+
   if first_weekday == 1 { return Kind.of(:week) }
   Kind { rule: :weeks(LaterWeekday.of(first_weekday) else fail :impossible_weekday) }
 }
 
 // Equal parts of a day, from midnight.
 pub fn Kind.slots(minutes: Int) -> Kind fails KindProblem {
+  claim succeeds == (minutes > 0 and 1440 % minutes == 0)
+  claim if succeeds { result.rule is :slots(length) and length == minutes }
+
   Kind { rule: :slots(SlotMinutes.of(minutes) else fail :impossible_slot) }
 }
 
 // The first microsecond of the period that a time is in.
 pub inline fn Kind.truncate(self, time: DateTime) -> DateTime {
-  if @rule is :plain(unit) { return time.truncate(unit) }
+  claim starts_a_period(result, self), periods_before(result, self) == periods_before(time, self)
+  claim if @rule is :plain(unit) { result == time.truncate(unit) }
+  claim never allocates
+
+  if @rule is :plain(unit) {
+    proof a_unit_truncates_to_its_start(time, unit)
+    return time.truncate(unit)
+  }
+
+  proof numbers_keep_order(time, latest, self)
   @start_of(@number_of(time))
 }
 
 // How many periods later `end`'s is than `start`'s. It's negative if it's earlier.
 pub inline fn Kind.periods_between(self, start: DateTime, end: DateTime) -> Int {
+  claim result == periods_before(end, self) - periods_before(start, self)
+  claim never allocates
+
   @number_of(end) - @number_of(start)
 }
 
@@ -75,6 +104,8 @@ const latest = DateTime(max_year, 12, 31, 23, 59, 59, 999_999)
 
 // How many periods come before a time's.
 inline fn Kind.number_of(self, time: DateTime) -> Size {
+  claim result == periods_before(time, self), result < 1 << 40
+
   match @rule {
     :plain(unit) => time.periods_since(earliest, unit)
     :fiscal_years(month) => (time.periods_since(earliest, :month) + months_cut(month)) / 12
@@ -85,6 +116,10 @@ inline fn Kind.number_of(self, time: DateTime) -> Size {
 }
 
 fn Kind.start_of(self, number: Size) -> DateTime {
+  proved require number <= periods_before(latest, self)
+
+  claim starts_a_period(result, self), periods_before(result, self) == number
+
   if number == 0 { return earliest }
   match @rule {
     :plain(unit) => unit_start(unit, number)
@@ -99,7 +134,11 @@ fn Kind.start_of(self, number: Size) -> DateTime {
 inline fn months_cut(first_month: Month) -> Int { (13 - Int(first_month)) % 12 }
 inline fn days_cut(first_weekday: LaterWeekday) -> Int { 8 - Int(first_weekday) }
 
-inline fn unit_start(unit: Unit, number: Size) -> DateTime {
+fn unit_start(unit: Unit, number: Size) -> DateTime {
+  proved require number <= periods_passed(latest, unit)
+
+  claim starts_a_unit(result, unit), periods_passed(result, unit) == number
+
   match unit {
     :year => after_months(12 * number)
     :quarter => after_months(3 * number)
@@ -114,11 +153,89 @@ inline fn unit_start(unit: Unit, number: Size) -> DateTime {
 
 // The time that's this many months after the earliest.
 fn after_months(months: Int) -> DateTime {
+  proved require 0 <= months < 12 * max_year
+
+  claim periods_passed(result, :month) == months, starts_a_month(result)
+
   DateTime { word: layout.pack_date(min_year + months / 12, months % 12 + 1, 1) }
 }
 
 // The time that's this many microseconds after the earliest.
 fn after_micros(micros: Int) -> DateTime {
+  proved require is_in_range(micros)
+
+  claim elapsed(result) == micros
+
   date = almanac.date_of(micros / micros_per_day)
   DateTime { word: date + pack_micros(micros % micros_per_day) }
+}
+
+// Where a kind's periods begin, in the calendar's terms. The first may be cut short.
+spec fn starts_a_period(t: DateTime, kind: Kind) -> Bool {
+  opaque
+  elapsed(t) == 0 or match kind.rule {
+    :plain(unit) => starts_a_unit(t, unit)
+    :fiscal_years(month) => starts_a_month(t) and t.month() == month
+    :fiscal_quarters(month) => starts_a_month(t) and t.month() % 3 == month % 3
+    :weeks(weekday) => since_midnight(t) == 0 and days(t) % 7 + 1 == weekday
+    :slots(minutes) => starts_a_unit(t, :minute) and (t.hour() * 60 + t.minute()) % minutes == 0
+  }
+}
+
+spec fn starts_a_unit(t: DateTime, unit: Unit) -> Bool {
+  fields(t) == start_fields(t, unit) and (unit != :week or days(t) % 7 == 0)
+}
+
+spec fn starts_a_month(t: DateTime) -> Bool { t.day() == 1 and since_midnight(t) == 0 }
+
+// The number of a time's period. The lemma below ties it to `starts_a_period`.
+spec fn periods_before(t: DateTime, kind: Kind) -> Int {
+  opaque
+  match kind.rule {
+    :plain(unit) => periods_passed(t, unit)
+    :fiscal_years(month) => (periods_passed(t, :month) + (13 - month) % 12) / 12
+    :fiscal_quarters(month) => (periods_passed(t, :month) + (13 - month) % 3) / 3
+    :weeks(weekday) => (days(t) + 8 - weekday) / 7
+    :slots(minutes) => periods_passed(t, :minute) / minutes
+  }
+}
+
+// A period's number is one more than the last at each start, and changes nowhere else.
+pub proof fn periods_are_counted_at_their_starts(before: DateTime, t: DateTime, kind: Kind) {
+  require elapsed(t) == elapsed(before) + 1
+
+  claim periods_before(earliest, kind) == 0
+  claim periods_before(t, kind) == periods_before(before, kind) + Int(starts_a_period(t, kind))
+
+  a_smaller_word_is_an_earlier_time(before, t)
+  numbers_keep_order(before, t, kind)
+  numbers_keep_order(t, latest, kind)
+  spec number = periods_before(t, kind)
+  spec start = kind.truncate(t)
+  a_start_comes_first(start, t, kind)
+  a_start_comes_first(start, before, kind)
+  a_smaller_word_is_an_earlier_time(before, start)
+  if starts_a_period(t, kind) {
+    a_start_comes_first(t, before, kind)
+    spec next = kind.start_of(periods_before(before, kind) + 1)
+    a_start_comes_first(next, before, kind)
+    a_start_comes_first(next, t, kind)
+    a_smaller_word_is_an_earlier_time(before, next)
+    a_smaller_word_is_an_earlier_time(next, t)
+  } else {
+    prove start.word < t.word
+    a_smaller_word_is_an_earlier_time(start, t)
+  }
+}
+
+// No later time than `truncate`'s starts a period without passing the time itself.
+pub proof fn truncating_gives_the_latest_start(time: DateTime, other: DateTime, kind: Kind) {
+  claim kind.truncate(time) <= time
+  claim if starts_a_period(other, kind) and other <= time { other <= kind.truncate(time) }
+
+  a_start_comes_first(kind.truncate(time), time, kind)
+  if starts_a_period(other, kind) {
+    a_start_comes_first(other, time, kind)
+    a_start_comes_first(other, kind.truncate(time), kind)
+  }
 }

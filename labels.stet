@@ -40,6 +40,8 @@ fn fiscal_month(time: DateTime, first_month: Month) -> Int {
 
 // A week belongs to the year that has its Thursday. The last week's is 9999-12-30.
 fn iso_week_text(monday: DateTime) -> Text {
+  proved require days(monday) % 7 == 0
+
   thursday = monday.on_day(monday.day_number() + 3)
   week = (thursday.day_number() - thursday.truncate(:year).day_number()) / 7 + 1
   "{year_text(thursday.year())}-W{week.zero_pad(2)}"

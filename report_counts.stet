@@ -5,6 +5,17 @@ part of dateword
 // How many of the times are in each period, from `start` up to but not including `end`.
 pub fn count_report(times: [DateTime], kind: Kind, start: DateTime, end: DateTime) -> Report<Int>
     fails RangeProblem {
+  claim succeeds == can_report(kind, start, end)
+  claim if succeeds {
+    are_rows_of(result.rows, kind, start, end)
+      and result.left_out == outside_count(times, start, end)
+      and every row in result.rows { row.total == inside_count(times, row.period, start, end) }
+  }
+
+  claim if succeeds {
+    result.rows.sum(row => row.total) + result.left_out == times.size
+  }
+
   span = Span(kind, start, end)
   counts = count_rows(times, span)
   rows = List.filled_by(span.size, at => {
@@ -12,11 +23,18 @@ pub fn count_report(times: [DateTime], kind: Kind, start: DateTime, end: DateTim
     Row { period, is_partial, total: counts[at] }
   })
 
+  proof counts_are_the_reports(counts, rows, times, span)
   Report { rows, left_out: counts[span.size] }
+}
+
+spec fn inside_count(times: [DateTime], period: Period, start: DateTime, end: DateTime) -> Int {
+  times.count(time => start <= time < end and period.kind.period(time) == period)
 }
 
 // A count for each row, and then one for the times that are left out.
 fn count_rows(times: [DateTime], span: Span) -> List<Int> {
+  claim are_row_counts(result, times, span)
+
   key_rows = span.key_rows(min(times.size, max_key_rows))
 
   // Each part has a count for every row, which takes too much memory if there are millions.
@@ -24,10 +42,21 @@ fn count_rows(times: [DateTime], span: Span) -> List<Int> {
   part_size = times.size / parts + 1
   found =
     parallel.filled_by(parts, n => count_part(times.chunk_up_to(n, part_size), span, key_rows))
+
+  prove every row in 0..=span.size {
+    found.sum(counts => counts[row]) == times_in_row(times, span, row)
+  } by {
+    row_counts_add_up(found, times, part_size, span, row)
+  }
+
   List.filled_by(span.size + 1, row => found.sum(counts => counts[row]))
 }
 
 fn count_part(times: [DateTime], span: Span, key_rows: List<u32>?) -> List<Int> {
+  proved require if key_rows is some(rows) { are_key_rows(rows, span) }
+
+  claim are_row_counts(result, times, span)
+
   done = if key_rows is none { 0 } else { times.size / 4 * 4 }
   var counts = if key_rows is some(rows) {
     count_by_key(times[..done], span, rows)
@@ -35,7 +64,11 @@ fn count_part(times: [DateTime], span: Span, key_rows: List<u32>?) -> List<Int> 
     List.filled(span.size + 1, 0)
   }
 
-  for time in times[done..] { counts[span.row_of(time)] += 1 }
+  for at in done..times.size {
+    invariant are_row_counts(counts, times[..at], span)
+
+    counts[span.row_of(times[at])] += 1
+  }
 
   counts
 }
@@ -44,11 +77,18 @@ fn count_part(times: [DateTime], span: Span, key_rows: List<u32>?) -> List<Int> 
 // has four counts, which take turns.
 fn count_by_key(times: [DateTime], span: Span, key_rows: [u32]) -> List<Int> {
   proved require key_rows.size == span.key_count() + 1, every row in key_rows { row <= span.size }
+  proved require are_key_rows(key_rows, span), times.size % 4 == 0
+
+  claim are_row_counts(result, times, span)
 
   shift = span.kind.shift()
   var counts = List.filled(span.size + 1, [0; 4])
   for four in 0..times.size / 4 {
+    invariant are_row_turns(counts, times[..4 * four], span)
+
     for turn in 0..4 {
+      invariant are_row_turns(counts, times[..4 * four + turn], span)
+
       counts[key_rows[span.key_place(times[4 * four + turn], shift)]][turn] += 1
     }
   }
@@ -62,14 +102,26 @@ const max_key_rows = 1 << 18
 // A table of `row_of` by `key_place`, which is several times quicker than working a row out. It's
 // none if the range has more than `max_keys`.
 fn Span.key_rows(self, max_keys: Size) -> List<u32>? {
+  claim if result is some(rows) { are_key_rows(rows, self) }
+
   if @key_count() > max_keys { return none }
 
-  shift = @kind.shift()
-  List.filled_by(@key_count() + 1, place => {
-    // The start's key may begin before the start, and some keys aren't a time at all.
-    time = time_of((@start.word >> shift) + place - 1, shift)
-    u32(if place > 0 and time is some(first) { @row_of(max(first, @start)) } else { @size })
-  })
+  rows = List.filled_by(@key_count() + 1, place => u32(@row_at(place)))
+  prove every time: DateTime { rows[@key_place(time, @kind.shift())] == @row_of(time) } by {
+    a_place_has_one_row(self, time)
+  }
+
+  rows
+}
+
+fn Span.row_at(self, place: Size) -> Size {
+  claim result <= @size
+
+  if place == 0 { return @size }
+
+  // Some keys aren't a time at all, and the start's may begin before the start.
+  first = time_of((@start.word >> @kind.shift()) + place - 1, @kind.shift()) else return @size
+  @row_of(max(first, @start))
 }
 
 inline fn Span.key_count(self) -> Size {

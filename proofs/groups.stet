@@ -22,7 +22,10 @@ proof fn starts_differ(index: PeriodIndex, starts: [DateTime], kind: Kind) {
 }
 
 proof fn is_its_period(time: DateTime, kind: Kind) {
-  claim period_of(time, kind) == kind.truncate(time)
+  spec start = period_of(time, kind)
+
+  claim start == kind.truncate(time)
+  claim starts_a_period(start, kind), periods_before(start, kind) == periods_before(time, kind)
 }
 
 proof fn a_key_has_one_period(a: DateTime, b: DateTime, kind: Kind) {
@@ -30,7 +33,47 @@ proof fn a_key_has_one_period(a: DateTime, b: DateTime, kind: Kind) {
 
   claim period_of(a, kind) == period_of(b, kind)
 
-  prove kind.truncate(a) == kind.truncate(b)
+  is_its_period(a, kind)
+  is_its_period(b, kind)
+  a_key_has_one_number(a, b, kind)
+  a_period_has_one_start(period_of(a, kind), period_of(b, kind), kind)
+}
+
+proof fn a_key_has_one_number(a: DateTime, b: DateTime, kind: Kind) {
+  require a.word >> kind.shift() == b.word >> kind.shift()
+
+  claim periods_before(a, kind) == periods_before(b, kind)
+
+  if kind.rule is :plain(unit) {
+    a_key_has_one_unit(a, b, unit)
+  } else if kind.rule is :weeks(_) {
+    a_key_has_one_unit(a, b, :day)
+  } else if kind.rule is :slots(minutes) {
+    if minutes % 60 == 0 {
+      a_key_has_one_unit(a, b, :hour)
+      an_hour_is_in_one_slot(periods_passed(a, :minute), minutes)
+      an_hour_is_in_one_slot(periods_passed(b, :minute), minutes)
+    } else {
+      a_key_has_one_unit(a, b, :minute)
+    }
+  } else {
+    a_key_has_one_unit(a, b, :month)
+  }
+}
+
+proof fn a_key_has_one_unit(a: DateTime, b: DateTime, unit: Unit) {
+  require a.word >> shift_of(unit) == b.word >> shift_of(unit)
+
+  claim periods_passed(a, unit) == periods_passed(b, unit)
+
+  prove start_fields(a, unit) == start_fields(b, unit) by { cases unit }
+  prove periods_passed(a, unit) == periods_passed(b, unit) by { cases unit }
+}
+
+proof fn an_hour_is_in_one_slot(minute: Int, length: Int) {
+  require minute >= 0, length > 0, length % 60 == 0
+
+  claim minute / length == minute / 60 / (length / 60)
 }
 
 proof fn a_start_is_its_own_period(time: DateTime, kind: Kind) {
@@ -40,13 +83,8 @@ proof fn a_start_is_its_own_period(time: DateTime, kind: Kind) {
   claim not kind.is_one_key() or start.word >> kind.shift() == time.word >> kind.shift()
 
   is_its_period(time, kind)
-  if not kind.is_one_key() {
-    a_smaller_word_is_an_earlier_time(start, kind.truncate(start))
-    a_smaller_word_is_an_earlier_time(kind.truncate(start), start)
-  } else {
-    prove start.word >> kind.shift() == time.word >> kind.shift()
-    a_key_has_one_period(start, time, kind)
-  }
+  is_its_period(start, kind)
+  a_period_has_one_start(start, period_of(start, kind), kind)
 }
 
 proof fn periods_keep_order(a: DateTime, b: DateTime, kind: Kind) {
@@ -55,11 +93,8 @@ proof fn periods_keep_order(a: DateTime, b: DateTime, kind: Kind) {
   claim period_of(a, kind).word <= period_of(b, kind).word
 
   is_its_period(a, kind)
-  if not kind.is_one_key() {
-    a_smaller_word_is_an_earlier_time(a, b)
-    prove days(a) <= days(b)
-    a_smaller_word_is_an_earlier_time(kind.truncate(b), kind.truncate(a))
-  } else {
-    prove kind.truncate(a).word <= kind.truncate(b).word
-  }
+  is_its_period(b, kind)
+  prove a.word <= b.word
+  numbers_keep_order(a, b, kind)
+  a_start_comes_first(period_of(a, kind), period_of(b, kind), kind)
 }
