@@ -11,8 +11,9 @@ must terminate
 
 import parallel
 import ./dateword {
-  DateTime, Group, Groups, Kind, PartCount, RangeProblem, Report, Row, Span, Unit, are_in_order,
-  block_size, part_count, period_of,
+  DateTime, Group, Groups, Kind, PartCount, RangeProblem, Report, Row, Span, Unit,
+  a_time_in_range_has_a_row, are_in_order, are_rows_of, block_size, can_report, outside_count,
+  part_count, period_of,
 }
 
 // A total of your own for each period, earliest first. `add` adds the item at a position in `times`
@@ -30,7 +31,13 @@ pub fn total_by<Total: Owned + Copy, E>(
     are_in_order(result) and are_periods_of(result.map(group => group.start), times, Kind.of(unit))
   }
 
-  total_by_kind(times, Kind.of(unit), empty, add, join)
+  // This doesn't call `total_by_kind`, since a proof loses what a parallel loop does with an `add`
+  // that has been passed on.
+  (kind, count) = (Kind.of(unit), part_count(times.size))
+  bounds = part_bounds(times.size, count)
+  parts =
+    parallel.filled_by(count, n => total_part(times, bounds[n], bounds[n + 1], kind, empty, add))
+  join_parts(parts, join, kind, proof_only(times), proof_only(bounds))
 }
 
 // The same, for any kind of period.
@@ -47,27 +54,9 @@ pub fn total_by_kind<Total: Owned + Copy, E>(
 
   count = part_count(times.size)
   bounds = part_bounds(times.size, count)
-  prove bounds[0] == 0 and bounds[count] == times.size
-  prove every n in 0..count { 0 <= bounds[n] <= bounds[n + 1] <= times.size }
-  var parts =
+  parts =
     parallel.filled_by(count, n => total_part(times, bounds[n], bounds[n + 1], kind, empty, add))
-
-  var all = parts.remove(0)
-  for n, part in parts {
-    invariant all.kind == kind, are_periods_of(all.starts, times[..bounds[n + 1]], kind)
-
-    prove part.kind == kind
-      and are_periods_of(part.starts, times[bounds[n + 1]..bounds[n + 2]], kind)
-    join_part(edit all, part, join)
-  }
-
-  groups = all.in_order()
-  spec starts = groups.map(group => group.start)
-  prove are_periods_of(all.starts, times, kind)
-  prove every at, group in groups { starts[at] == group.start }
-  prove every start in all.starts { starts.has(start) }
-  prove every start in starts { all.starts.has(start) }
-  groups
+  join_parts(parts, join, kind, proof_only(times), proof_only(bounds))
 }
 
 // A total of your own for each period from `start` up to but not including `end`. It's `empty` for
@@ -82,15 +71,35 @@ pub fn total_report<Total: Owned + Copy, E>(
   add: pure fn(edit Total, Size) fails E,
   join: pure fn(edit Total, Total),
 ) -> Report<Total> fails RangeProblem | E {
+  claim if succeeds {
+    can_report(kind, start, end)
+      and are_rows_of(result.rows, kind, start, end)
+      and result.left_out == outside_count(times, start, end)
+  }
+
   span = Span(kind, start, end)
   count = part_count(times.size)
   bounds = part_bounds(times.size, count)
   var parts =
     parallel.filled_by(count, n => total_inside(times, bounds[n], bounds[n + 1], span, empty, add))
 
-  left_out = parts.sum(((_, outside)) => outside)
-  var all = parts.remove(0).0
-  for (part, _) in parts { join_part(edit all, part, join) }
+  prove every n, part in parts {
+    is_part_of(part.0, part.1, times[bounds[n]..bounds[n + 1]], span)
+  }
+
+  var (all, first_outside) = parts.remove(0)
+  var left_out: Int = first_outside
+  for n, (part, outside) in parts {
+    invariant left_out <= (n + 1) * (1 << 56)
+    invariant is_part_of(all, left_out, times[..bounds[n + 1]], span)
+
+    prove is_part_of(part, outside, times[bounds[n + 1]..bounds[n + 2]], span)
+    spec before = all.starts
+    join_part(edit all, part, join)
+    prove every first in all.starts { before.has(first) or part.starts.has(first) }
+    prove every first in all.starts { span.has_row_for(first) }
+    left_out += outside
+  }
 
   positions = span.positions_in(all.starts)
   rows = List.filled_by(positions.size, at => {
@@ -103,6 +112,8 @@ pub fn total_report<Total: Owned + Copy, E>(
 
 // These are the parts that `parallel.fold` would make, but a proof can't follow a fold.
 inline fn part_bounds(size: Size, count: PartCount) -> List<Int> {
+  claim are_bounds(result, count, size)
+
   List.filled_by(count + 1, n => min(n * size.ceil_div(count), size))
 }
 
@@ -137,15 +148,57 @@ inline fn total_inside<Total: Owned + Copy, E>(
 ) -> (Groups<Total>, Size) fails E {
   require 0 <= from <= to <= times.size
 
+  claim if succeeds { is_part_of(result.0, result.1, times[from..to], span) }
+
   var part = Groups.by_kind(span.kind, empty), left_out = 0, inside = [u8(0); block_size]
   for first in from..to by block_size {
+    invariant left_out == outside_count(times[from..min(first, to)], span.start, span.end)
+
     block = times[first..min(first + block_size, to)]
     count = span.find_inside(block, edit inside)
-    for at in inside[..count] { add(edit part.total(block[at]), first + at) }
+    for at in inside[..count] {
+      proof a_time_in_range_has_a_row(span, block[at])
+      add(edit part.total(block[at]), first + at)
+    }
+
     left_out += block.size - count
   }
 
   (part, left_out)
+}
+
+inline fn join_parts<Total: Owned + Copy>(
+  take parts: List<Groups<Total>>,
+  join: pure fn(edit Total, Total),
+  kind: Kind,
+  times: ProofOnly<[DateTime]>,
+  bounds: ProofOnly<List<Int>>,
+) -> List<Group<Total>> {
+  require parts.size > 0
+  proved require are_bounds(bounds, parts.size, times.size)
+  proved require every n, part in parts {
+    part.kind == kind and are_periods_of(part.starts, times[bounds[n]..bounds[n + 1]], kind)
+  }
+
+  claim are_in_order(result), are_periods_of(result.map(group => group.start), times, kind)
+
+  var rest = parts
+  var all = rest.remove(0)
+  for n, part in rest {
+    invariant all.kind == kind, are_periods_of(all.starts, times[..bounds[n + 1]], kind)
+
+    prove part.kind == kind
+      and are_periods_of(part.starts, times[bounds[n + 1]..bounds[n + 2]], kind)
+    join_part(edit all, part, join)
+  }
+
+  groups = all.in_order()
+  spec starts = groups.map(group => group.start)
+  prove are_periods_of(all.starts, times, kind)
+  prove every at, group in groups { starts[at] == group.start }
+  prove every start in all.starts { starts.has(start) }
+  prove every start in starts { all.starts.has(start) }
+  groups
 }
 
 inline fn join_part<Total: Owned + Copy>(
@@ -176,9 +229,29 @@ inline fn join_part<Total: Owned + Copy>(
   }
 }
 
+spec fn are_bounds(bounds: [Int], count: Int, size: Int) -> Bool {
+  count >= 0
+    and bounds.size == count + 1
+    and bounds[0] == 0
+    and bounds[count] == size
+    and every n in 0..count { 0 <= bounds[n] <= bounds[n + 1] <= size }
+}
+
 // Whether these are the starts of all the times' periods, and of no others.
 spec fn are_periods_of(starts: [DateTime], times: [DateTime], kind: Kind) -> Bool {
   (every time in times { starts.has(period_of(time, kind)) }) and every start in starts {
     any time in times { start == period_of(time, kind) }
   }
+}
+
+// Whether each total has a row, and the count is of the times that are outside the range.
+spec fn is_part_of<Total: Owned + Copy>(
+  part: Groups<Total>,
+  outside: Int,
+  times: [DateTime],
+  span: Span,
+) -> Bool {
+  part.kind == span.kind
+    and outside == outside_count(times, span.start, span.end)
+    and every start in part.starts { span.has_row_for(start) }
 }
