@@ -1,5 +1,5 @@
 #!/bin/sh
-# Proves three programs in a project that has added this package. There the package's `must` lines
+# Proves four programs in a project that has added this package. There the package's `must` lines
 # have to hold for the caller's own types of total and closures.
 set -e
 package=$(cd "$(dirname "$0")/.." && pwd)
@@ -14,7 +14,7 @@ stet add "$package" local/dateword > added.txt 2>&1
 if grep "may not terminate" added.txt; then exit 1; fi
 
 rm -f src/*.tests
-for program in demo/main.stet bench/sales_report.stet; do
+for program in demo/main.stet bench/sales_report.stet bench/kinds.stet; do
   sed 's|^import dateword|import local/dateword|' "$package/$program" > src/main.stet
   stet prove
 done

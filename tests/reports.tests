@@ -62,7 +62,7 @@ test "an end before the start is reported" {
   expect sum_orders(Kind.of(:day), start, end) fails :end_before_start
 }
 
-// test/ten_million.stet has the largest range that's allowed.
+// test/largest_reports.stet has the largest range that's allowed.
 test "a range of too many rows is reported" {
   (start, end) = each(
     (DateTime(2027, 1, 1), DateTime(2027, 4, 26, 17, 46, 40, 1)),
