@@ -75,8 +75,9 @@ fn count_part(times: [DateTime], span: Span, key_rows: List<u32>?) -> List<Int> 
 
 // In a log, each time adds to the count that the one before did, and has to wait for it. So a row
 // has four counts, which take turns.
+// allow(slow-guard): testing the table once takes the bounds checks out of the loop.
 fn count_by_key(times: [DateTime], span: Span, key_rows: [u32]) -> List<Int> {
-  proved require key_rows.size == span.key_count() + 1, every row in key_rows { row <= span.size }
+  require key_rows.size == span.key_count() + 1, every row in key_rows { row <= span.size }
   proved require are_key_rows(key_rows, span), times.size % 4 == 0
 
   claim are_row_counts(result, times, span)
@@ -86,8 +87,18 @@ fn count_by_key(times: [DateTime], span: Span, key_rows: [u32]) -> List<Int> {
   for four in 0..times.size / 4 {
     invariant are_row_turns(counts, times[..4 * four], span)
 
+    // This and the one like it take the overflow checks out.
+    invariant every row in 0..counts.size {
+      every n in 0..4 { counts[row][n] <= four }
+    }
+
     for turn in 0..4 {
       invariant are_row_turns(counts, times[..4 * four + turn], span)
+
+      // The counts before this turn's have had one more.
+      invariant every row in 0..counts.size {
+        every n in 0..4 { counts[row][n] <= four + Int(n < turn) }
+      }
 
       counts[key_rows[span.key_place(times[4 * four + turn], shift)]][turn] += 1
     }
