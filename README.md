@@ -57,6 +57,66 @@ weeks = total_by(times, :week, 0, (edit sum, at) => { sum += cents[at] }, (edit 
 
 A call that can't give a real time fails with a `Problem`: `:impossible_date`, `:impossible_time`, `:year_out_of_range`, `:malformed` (which includes a time zone) or `:too_precise` (finer than a microsecond).
 
+## Reporting periods
+A `Kind` is a way to divide time into periods, which can follow a business's own calendar. A report has a row for every period of a range, even one with no times. Here the year begins in April:
+
+```stet
+import local/dateword { DateTime, Kind }
+import local/dateword/totals { total_report }
+
+fn main() {
+  placed = ["2026-05-12", "2027-01-07", "2026-03-31", "2026-06-30"].map(text => DateTime.parse(text))
+  dollars = [40, 25, 99, 10]
+
+  report = total_report(
+    placed,
+    Kind.fiscal_quarters(4),
+    DateTime(2026, 4, 1),
+    DateTime(2027, 2, 1),
+    0,
+    (edit sum, at) => { sum += dollars[at] },
+    (edit sum, more) => { sum += more },
+  )
+
+  for row in report.rows {
+    Console.print("{row.period.label()} ${row.total}{if row.is_partial { " so far" } else { "" }}")
+  }
+
+  Console.print("{report.left_out} left out")
+}
+```
+```text
+FY2027-Q1 $50
+FY2027-Q2 $0
+FY2027-Q3 $0
+FY2027-Q4 $25 so far
+1 left out
+```
+
+| Kind | Its periods | Label |
+|-|-|-|
+| `Kind.of(unit)` | Those of a plain unit. | `2027`, `2027-Q1`, `2027-01`, `2026-W53` (ISO 8601), `2027-01-07`, `2027-01-07T09:15` for an hour or a minute, `2027-01-07T09:15:30` |
+| `Kind.fiscal_years(month)` | Years that begin on the first of a month. | `FY2027`, for the year in which it ends |
+| `Kind.fiscal_quarters(month)` | The quarters of those years. | `FY2027-Q4` |
+| `Kind.weeks(weekday)` | Weeks that begin on a weekday, from 1 for Monday to 7 for Sunday. | Its first date, or from Monday `2026-W53` |
+| `Kind.slots(minutes)` | Equal parts of a day, from midnight. The minutes have to divide 1,440. | `2027-01-07T22:30` |
+
+| Call | What it gives |
+|-|-|
+| `kind.truncate(time)` | The start of the time's period. |
+| `kind.periods_between(start, end)` | How many periods later `end`'s is. |
+| `kind.period(time)` | The time's `Period`. One that would reach outside the years 1 to 9999 is cut short there. |
+| `period.first()`, `last()` | Its first and last microsecond. |
+| `period.label()`, `"{period}"` | Its name, which no other period of its kind has. |
+| `period.plus(steps)` | A later period, or an earlier one. It fails with `:year_out_of_range` if that's wholly outside the years. |
+| `count_by_kind`, `Groups.by_kind`, `total_by_kind` | The three ways of grouping, with a kind in place of the unit. They leave out empty periods. |
+| `count_report(times, kind, start, end)` | A `Report` of counts. |
+| `total_report(times, kind, start, end, empty, add, join)` | A `Report` of your own totals, which are made as `total_by`'s are. It's in that module. |
+
+A range has its start and not its end. A report's `rows` are the periods that overlap it, earliest first, each with its `period`, its `total` and whether it `is_partial`, meaning that some of the period is outside the range. A row with no times has 0 or `empty`. A time outside the range adds to no row, and `left_out` is how many there were.
+
+Choosing a kind can fail with a `KindProblem`: `:impossible_month`, `:impossible_weekday` or `:impossible_slot`. A report can fail with a `RangeProblem`, before it reads any time: `:end_before_start`, or `:too_many_rows` for more than 10,000,000.
+
 ## The word
     bits   59-46   45-44     43-42              41-37   36-32   31-26    25-20    19-0
     field  year    quarter   month in quarter   day     hour    minute   second   microsecond
@@ -64,7 +124,7 @@ A call that can't give a real time fails with a `Problem`: `:impossible_date`, `
 All but the year count from 0. A duration of under 28 days is added in one addition, with the fields biased so that the carries ripple (carries.stet). A longer one moves its whole days first. A date's day number, its Monday and its month's length come from tables that its bits index (almanac.stet).
 
 ## Speed
-These are for ten million times in random order over ten years, on a shared Xeon with four cores, where runs vary by half. To measure your own, run `stet build bench/main.stet -o tmp/bench && tmp/bench`. bench/sales_report.stet times a whole report, from parsing to printing, which takes about 0.6 s.
+These are for ten million times in random order over ten years, on a shared Xeon with four cores, where runs vary by half. To measure your own, run `stet build bench/main.stet -o tmp/bench && tmp/bench`. bench/sales_report.stet times a whole report, from parsing to printing, which takes about 0.6 s, and bench/kinds.stet times the other kinds of period and the reports.
 
 | Job | One core | Four cores |
 |-|-:|-:|
@@ -72,13 +132,18 @@ These are for ten million times in random order over ten years, on a shared Xeon
 | `count_by` hour | 22 ms | 10 ms |
 | Total a record by day, week or quarter, in `Groups` or by `total_by` | 35 ms | 11 ms |
 | The same by hour | 90 ms | 45 ms |
+| Count or total by fiscal quarter or Sunday week | As for plain ones | As for plain ones |
+| `count_report` by those, or by plain ones | 24 ms | 6 ms |
+| `total_report` by the same | 45 ms | 11 ms |
 | `sort_times`, and the same when they're nearly in order | 200 ms, 80 ms | 80 ms, 23 ms |
 | Truncate to a quarter, or a week | 6 ms, 14 ms | |
 | Add 90 minutes, a month, or 1000 hours | 30 ms, 30 ms, 70 ms | |
 | Parse | 90 ms | |
 | Print by `add_to`, or by `"{t}"` | 65 ms, 330 ms | |
 
-Grouping allocates for a new period, or a new day of a week, and not for a value. An hour, a minute or a second may allocate once more when it's seen again, and `count_by` may give a longer list a wider table of counts, of up to 4 MB for each part. It's quickest when the periods are close together. With millions of groups it takes seconds: about 1.2 s by day with the times spread over all 9,999 years, and 2 to 3 s by minute or second over the ten years. `sort_times` normally needs about 2 MB for each core, and the times above are with AVX-512.
+Grouping allocates for a new period, a new day of a week or a new month of a fiscal period, and not for a value. An hour, a minute, a second or a slot may allocate once more when it's seen again, and `count_by` may give a longer list a wider table of counts, of up to 4 MB for each part. It's quickest when the periods are close together. With millions of groups it takes seconds: about 1.2 s by day with the times spread over all 9,999 years, and 2 to 3 s by minute or second over the ten years. Slots are slower than hours too: those of 90 minutes take about 0.5 s, or 20 ms in `count_report`. `sort_times` normally needs about 2 MB for each core, and the times above are with AVX-512.
+
+A report's time and memory also grow with its range, even where that has no times. One of 200 years by week takes about 9 ms to count. The longest, ten million rows, takes about 0.5 s to count and 2.5 s to total, and the rows take 320 MB.
 
 The tables add about 170 KB to a program, and a call that can use several cores adds about 1 MB.
 
@@ -95,24 +160,30 @@ The tables add about 170 KB to a program, and a call that can use several cores 
 - `parse` accepts exactly the well-formed texts of real times, and gives the time that's in the text. iso_text.stet says what's well formed.
 - What's printed by `"{t}"`, `add_to` or `ascii` reads back as the same time, and `date_text` as the same date.
 - `sort_times` gives the same times, in order.
-- `count_by` gives one group for each period that has a time, earliest first, with exactly its number of times. The counts add up to the list's size.
+- A kind can be chosen for exactly the months, weekdays and minutes given above, and its periods begin just where that says. `kind.truncate` gives the latest such start, and `periods_between` counts the starts.
+- Every time is between the first and last microsecond of just one period of a kind, and the next period begins a microsecond after that one's last. `period.plus` moves by that many periods, and fails exactly when there's no such period.
+- `count_by` and `count_by_kind` give one group for each period that has a time, earliest first, with exactly its number of times. The counts add up to the list's size.
 - `Groups` finds the total of a time's own period, or adds an empty one, and leaves the others alone. `in_order` lists each period once, earliest first, with its total.
-- `total_by` gives one group for each period that has a time, and no others, earliest first. What's in its totals is only tested.
+- `total_by` and `total_by_kind` give one group for each period that has a time, and no others, earliest first. What's in their totals is only tested.
+- `count_report` has one row for each period that overlaps the range, in order, which is partial exactly if some of it is outside. Each row has exactly its number of times in the range, and the rows and `left_out` add up to the list's size. It fails exactly when the end is before the start or there are too many rows.
+- If `total_report` succeeds, it has the same periods, partial rows and `left_out`, and the range is one that `count_report` accepts. What's in its totals is only tested.
 - Making, parsing, truncating, adding, differences and `ascii` never allocate.
-- Every loop ends, and nothing in the main module panics, short of running out of memory. `total_by` isn't in that module. It passes on a panic of your own `add` or `join`, and only ends if they do.
+- Every loop ends, and nothing in the main module panics, short of running out of memory. `total_by`, `total_by_kind` and `total_report` aren't in that module. They pass on a panic of your own `add` or `join`, and only end if those do.
 
 ### Where the proofs stop
 - They rely on what the tables for the calendar, parsing and printing hold, which every build checks item by item.
 - They rely on Stet's own sorts and parallel loops doing what they say.
-- `Groups` is proved with Int totals, and that includes its not panicking. `total_by` is proved with the totals and closures that this repository's programs pass. Other types of total, such as lists and texts, are only tested.
+- `Groups` is proved with Int totals, and that includes its not panicking. `total_by`, `total_by_kind` and `total_report` are proved with the totals and closures that this repository's programs pass. Other types of total, such as lists and texts, are only tested.
 - That a call never allocates is checked in this package's own native build, and not again in yours.
-- Your own `must not panic` can't use the package's proof. It refuses `count_by`, `total_by` and `sort_times`, and may refuse `truncate`, `plus` and `from_moment`. `must only panic explicitly` accepts them all.
+- Your own `must not panic` can't use the package's proof. It refuses `count_by`, `total_by` and `sort_times`, and may refuse others, such as `truncate`, `plus`, `from_moment` and the calls for kinds and reports. `must only panic explicitly` accepts them all.
 - `Groups.total` lends a place, so it can't have a claim. The claims are on `Groups.position`, which finds that place, and `count_by`'s proof goes through both.
 
 ## What's only tested
 - That `total_by` adds each time once, to its own period's total, joins the parts that have that period in order, and fails with the first failure. It's compared with `Groups`, and checked on ten million times.
-- That grouping allocates nothing for a value. Tests count the bytes that `Groups`, `count_by` and `total_by` take as the same times repeat, with the periods close together and far apart. One part is proved: in `Groups`, a known day, month, quarter or year never reaches the code that adds to the index.
+- The same of `total_by_kind` and `total_report`, and that `total_report` only fails for its range or for `add`.
+- Labels, and that no two periods of a kind share one. They're compared with a plain calendar's, and for every kind, checked to keep rising over 1,500 periods at the start, the middle and the end of the years.
+- That grouping allocates nothing for a value. Tests count the bytes that each way of grouping takes as the same times repeat, with the periods close together and far apart, and that a report takes as its times double. One part is proved: in `Groups`, a known plain day, month, quarter or year never reaches the code that adds to the index.
 - That the fast paths accept ordinary input. The proofs show that the answer is right on any path. No test has a time limit for grouping or sorting, so only the benchmarks would show that a call had stopped using one.
-- Which `Problem` a failure has, and that JSON uses the printed text.
+- Which `Problem`, `KindProblem` or `RangeProblem` a failure has, and that JSON uses the printed text.
 
-The tests also compare the package with a plain calendar, a plain parser and printer, and std's calendar. test/callers_guards.sh checks that the generic code leaves no guard for a caller to prove, and slow/as_a_dependency.sh proves three programs in a project that has added the package.
+The tests also compare the package with a plain calendar, a plain parser and printer, and std's calendar. test/callers_guards.sh checks that the generic code leaves no guard for a caller to prove, and slow/as_a_dependency.sh proves four programs in a project that has added the package.
