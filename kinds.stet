@@ -219,11 +219,9 @@ pub proof fn periods_are_counted_at_their_starts(before: DateTime, t: DateTime, 
     a_start_comes_first(t, before, kind)
     spec next = kind.start_of(periods_before(before, kind) + 1)
     a_start_comes_first(next, before, kind)
-    a_start_comes_first(next, t, kind)
     a_smaller_word_is_an_earlier_time(before, next)
     a_smaller_word_is_an_earlier_time(next, t)
   } else {
-    prove start.word < t.word
     a_smaller_word_is_an_earlier_time(start, t)
   }
 }

@@ -37,10 +37,8 @@ pub fn Period.last(self) -> DateTime {
 
   next = @kind.start_of(@number + 1)
   proof a_start_comes_first(next, earliest, @kind)
-  proof a_smaller_word_is_an_earlier_time(earliest, next)
   last = after_micros(next.micros() - 1)
   prove every time: DateTime { (time <= last) == (periods_before(time, @kind) <= @number) } by {
-    a_start_comes_first(next, time, @kind)
     a_smaller_word_is_an_earlier_time(time, next)
     a_smaller_word_is_an_earlier_time(last, time)
   }
@@ -80,7 +78,6 @@ pub proof fn periods_have_no_gaps(period: Period) {
 
   spec last = period.last()
   if period.plus(1) returns next {
-    a_start_comes_first(next.first(), last, period.kind)
     a_smaller_word_is_an_earlier_time(last, next.first())
     spec after = after_micros(elapsed(last) + 1)
     a_smaller_word_is_an_earlier_time(last, after)

@@ -77,17 +77,7 @@ internal fn Span.positions_in(self, starts: [DateTime]) -> List<Size> {
   }
 
   var positions = List.filled(@size, vacant)
-  for at, start in starts {
-    invariant every row, found in positions {
-      if found < starts.size {
-        periods_before(starts[found], @kind) == @first + row
-      } else {
-        every earlier in starts[..at] { periods_before(earlier, @kind) != @first + row }
-      }
-    }
-
-    positions[@kind.number_of(start) - @first] = at
-  }
+  for at, start in starts { positions[@kind.number_of(start) - @first] = at }
 
   positions
 }
@@ -179,5 +169,4 @@ pub proof fn a_period_has_a_row_if_it_overlaps(period: Period, start: DateTime, 
     == (start < end and period.first() < end and start <= period.last())
 
   a_start_comes_first(period.first(), end, period.kind)
-  if starts_a_period(end, period.kind) { a_start_comes_first(end, period.first(), period.kind) }
 }

@@ -152,6 +152,7 @@ inline fn total_inside<Total: Owned + Copy, E>(
 
   var part = Groups.by_kind(span.kind, empty), left_out = 0, inside = [u8(0); block_size]
   for first in from..to by block_size {
+    // The blocks so far have had their outside times counted.
     invariant left_out == outside_count(times[from..min(first, to)], span.start, span.end)
 
     block = times[first..min(first + block_size, to)]
@@ -194,6 +195,8 @@ inline fn join_parts<Total: Owned + Copy>(
 
   groups = all.in_order()
   spec starts = groups.map(group => group.start)
+
+  // Putting them in order keeps the same periods.
   prove are_periods_of(all.starts, times, kind)
   prove every at, group in groups { starts[at] == group.start }
   prove every start in all.starts { starts.has(start) }

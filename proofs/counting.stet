@@ -148,6 +148,7 @@ proof fn a_key_adds_its_count(
     a_key_has_one_period(other, time, kind)
   }
 
+  // The earlier keys' periods are no later than this one's.
   prove every other in done { period_of(other, kind).word <= start.word } by {
     periods_keep_order(other, time, kind)
   }

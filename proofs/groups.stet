@@ -33,8 +33,6 @@ proof fn a_key_has_one_period(a: DateTime, b: DateTime, kind: Kind) {
 
   claim period_of(a, kind) == period_of(b, kind)
 
-  is_its_period(a, kind)
-  is_its_period(b, kind)
   a_key_has_one_number(a, b, kind)
   a_period_has_one_start(period_of(a, kind), period_of(b, kind), kind)
 }
@@ -44,6 +42,7 @@ proof fn a_key_has_one_number(a: DateTime, b: DateTime, kind: Kind) {
 
   claim periods_before(a, kind) == periods_before(b, kind)
 
+  // Each kind's key is that of a plain unit, and its periods are made of whole ones.
   if kind.rule is :plain(unit) {
     a_key_has_one_unit(a, b, unit)
   } else if kind.rule is :weeks(_) {
@@ -66,8 +65,7 @@ proof fn a_key_has_one_unit(a: DateTime, b: DateTime, unit: Unit) {
 
   claim periods_passed(a, unit) == periods_passed(b, unit)
 
-  prove start_fields(a, unit) == start_fields(b, unit) by { cases unit }
-  prove periods_passed(a, unit) == periods_passed(b, unit) by { cases unit }
+  prove start_fields(a, unit) == start_fields(b, unit)
 }
 
 proof fn an_hour_is_in_one_slot(minute: Int, length: Int) {

@@ -19,8 +19,6 @@ proof fn months_keep_order(a: DateTime, b: DateTime) {
   claim if starts_a_month(a) and b.word < a.word {
     periods_passed(b, :month) < periods_passed(a, :month)
   }
-
-  integer_order_is_time_order(b, a)
 }
 
 // The times before a period's start are those of the earlier periods.
@@ -46,7 +44,6 @@ proof fn a_period_has_one_start(a: DateTime, b: DateTime, kind: Kind) {
   claim if periods_before(a, kind) == periods_before(b, kind) { a == b }
 
   a_start_comes_first(a, b, kind)
-  a_start_comes_first(b, a, kind)
 }
 
 proof fn a_unit_starts_on_a_multiple(t: DateTime, unit: Unit) {
@@ -59,8 +56,6 @@ proof fn a_unit_starts_on_a_multiple(t: DateTime, unit: Unit) {
     :hour => elapsed(t) % 3_600_000_000 == 0
     :minute => elapsed(t) % 60_000_000 == 0
     :second => elapsed(t) % 1_000_000 == 0
-  } by {
-    cases unit
   }
 }
 
@@ -68,8 +63,6 @@ proof fn a_slot_starts_on_a_multiple(t: DateTime, minutes: SlotMinutes) {
   claim starts_a_unit(t, :minute) == (elapsed(t) % 60_000_000 == 0)
   claim (t.hour() * 60 + t.minute()) % minutes == periods_passed(t, :minute) % minutes
 
-  a_unit_starts_on_a_multiple(t, :minute)
-  prove periods_passed(t, :minute) == days(t) * 1440 + t.hour() * 60 + t.minute()
   a_day_is_whole_slots(days(t), t.hour() * 60 + t.minute(), minutes)
 }
 
@@ -77,8 +70,6 @@ proof fn a_day_is_whole_slots(day: Int, minute: Int, length: Int) {
   require day >= 0, minute >= 0, length > 0, 1440 % length == 0
 
   claim (day * 1440 + minute) % length == minute % length
-
-  prove day * 1440 == day * (1440 / length) * length
 }
 
 proof fn a_unit_truncates_to_its_start(time: DateTime, unit: Unit) {
@@ -86,6 +77,6 @@ proof fn a_unit_truncates_to_its_start(time: DateTime, unit: Unit) {
 
   claim starts_a_period(start, kind), periods_before(start, kind) == periods_before(time, kind)
 
-  prove starts_a_unit(start, unit) by { cases unit }
-  prove periods_passed(start, unit) == periods_passed(time, unit) by { cases unit }
+  prove starts_a_unit(start, unit)
+  prove periods_passed(start, unit) == periods_passed(time, unit)
 }

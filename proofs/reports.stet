@@ -9,7 +9,6 @@ internal proof fn a_time_in_range_has_a_row(span: Span, time: DateTime) {
 
   is_its_period(time, span.kind)
   numbers_keep_order(span.start, time, span.kind)
-  numbers_keep_order(time, span.end, span.kind)
   if starts_a_period(span.end, span.kind) { a_start_comes_first(span.end, time, span.kind) }
 }
 
@@ -59,10 +58,8 @@ proof fn a_key_begins_with_a_time(time: DateTime, shift: Shift) {
   claim time_of(time.word >> shift, shift) is some(first) and first.word <= time.word
 
   spec word = (time.word >> shift) * (1 << shift)
-  prove layout.has_valid_year(word) and word <= time.word by { cases shift }
-  prove layout.has_valid_day(word) and layout.has_valid_time(word) by { cases shift }
-  spec first = DateTime { word }
-  prove DateTime.from_word(first.word) returns _
+  prove layout.has_valid_year(word) and word <= time.word
+  prove layout.has_valid_day(word) and layout.has_valid_time(word)
 }
 
 proof fn row_counts_add_up(parts: [List<Int>], times: [DateTime], size: Int, span: Span, row: Int) {
@@ -91,10 +88,6 @@ proof fn counts_are_the_reports(counts: [Int], rows: [Row<Int>], times: [DateTim
   }
 
   claim rows.sum(row => row.total) + counts[span.size] == times.size
-
-  prove every at, row in rows {
-    times_in_row(times, span, at) == inside_count(times, row.period, span.start, span.end)
-  }
 
   first_rows_add_up(rows, times, span)
 }
