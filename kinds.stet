@@ -226,7 +226,7 @@ pub proof fn periods_are_counted_at_their_starts(before: DateTime, t: DateTime, 
   }
 }
 
-// No later time than `truncate`'s starts a period without passing the time itself.
+// Of the starts that aren't after a time, `truncate` gives the latest.
 pub proof fn truncating_gives_the_latest_start(time: DateTime, other: DateTime, kind: Kind) {
   claim kind.truncate(time) <= time
   claim if starts_a_period(other, kind) and other <= time { other <= kind.truncate(time) }
