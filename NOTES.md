@@ -1,7 +1,7 @@
 # Notes
 
 ## Open questions about the spec
-None.
+- Should a time that's finer than a millisecond print with three places too? The ticket "Print fractions of a second as milliseconds" asks for three, and all its cases are whole milliseconds. But `.250001` would then print as `.250` and read back as another time, even from JSON, which breaks rule 6. So such a time keeps its six places. Cutting or rounding it would mean giving up that rule.
 
 ## Rules that must always hold
 1. Integer order is time order: the earlier of two times always has the smaller word.
@@ -14,9 +14,10 @@ None.
 8. The periods of a kind have no gap or overlap: every time is in just one, and the next begins a microsecond after its last.
 9. No two periods of one kind share a label.
 10. A report lists each period of its range once, in order, and its counts plus the number left out equal the number of times given.
+11. A time gives the same text whether it's put into other text, appended or written as JSON.
 
 ## Other rules
-- A time prints with six decimal places if it has a fraction, and with none otherwise.
+- A time's fraction prints with three decimal places if it's a whole number of milliseconds, and with six otherwise, never four or five. A time with no fraction has no point.
 - Parsing also accepts `t` for the T, a comma for the point, and zeros past the sixth place. It accepts no surrounding space.
 - `24:00` and a leap second's `:60` are impossible times.
 - A month's last day isn't sticky: February 28 plus one month is March 28.
