@@ -145,7 +145,7 @@ Grouping allocates for a new period, a new day of a week or a new month of a fis
 
 A report's time and memory also grow with its range, even where that has no times. One of 200 years by week takes about 9 ms to count. The longest, ten million rows, takes about 0.5 s to count and 2.5 s to total, and the rows take 320 MB.
 
-The tables add about 170 KB to a program, and a call that can use several cores adds about 1 MB.
+The tables add about 180 KB to a program, and a call that can use several cores adds about 1 MB.
 
 ## What's proved
 - Every `DateTime` is a date and time that exists. `DateTime(…)` accepts exactly those and keeps their fields, and `from_word` accepts exactly their words.

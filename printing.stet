@@ -60,25 +60,27 @@ inline fn DateTime.each_piece(self, put: fn(Size, [Ascii])) {
   thousands = @microsecond() / 1000
   put(0, year_texts[@year()])
   put(4, date_texts[(@word >> layout.day_shift) & 511])
-  put(10, hour_texts[@hour()])
-  put(14, minute_texts[@minute()])
+  put(10, clock_texts[(@word >> layout.minute_shift) & 2047])
   put(16, second_texts[@second()])
-  put(20, triple_texts[thousands])
-  put(23, triple_texts[@microsecond() - 1000 * thousands])
+  put(20, triple_texts[thousands][..3])
+  put(23, triple_texts[@microsecond() - 1000 * thousands][..3])
 }
 
 // Each table covers every value of its field's bits, so that reading it needs no bounds check.
 const year_texts: YearTexts =
   List.filled_by(max_year + 1, n => [digit(n / 1000), digit(n / 100), digit(n / 10), digit(n)])
 
-const hour_texts: HourTexts = List.filled_by(32, n => [Ascii('T'), digit(n / 10), digit(n), ':'])
-const minute_texts: MinuteTexts = List.filled_by(64, n => [digit(n / 10), digit(n)])
+const clock_texts: ClockTexts = List.filled_by(2048, slot => {
+  (hour, minute) = (slot / 64, slot % 64)
+  [Ascii('T'), digit(hour / 10), digit(hour), ':', digit(minute / 10), digit(minute)]
+})
 
 const second_texts: SecondTexts =
   List.filled_by(64, n => [Ascii(':'), digit(n / 10), digit(n), '.'])
 
+// The space is never printed. It makes an item four bytes, which is quicker to index than three.
 const triple_texts: TripleTexts =
-  List.filled_by(1049, n => [digit(n / 100), digit(n / 10), digit(n)])
+  List.filled_by(1049, n => [digit(n / 100), digit(n / 10), digit(n), ' '])
 
 const date_texts: DateTexts = List.filled_by(512, slot => {
   (month, day) = (layout.month(slot << layout.day_shift), layout.day(slot << layout.day_shift))

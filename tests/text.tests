@@ -76,6 +76,10 @@ test "every value of every field is printed" {
   }
 }
 
+test "every minute of a day is printed" {
+  for n in 0..1440 { expect_plain_text(DateTime(2027, 1, 7, n / 60, n % 60), "") }
+}
+
 data Order is Json { placed: DateTime }
 
 test "JSON has the text, and refuses an impossible date" {
