@@ -55,6 +55,14 @@ weeks = total_by(times, :week, 0, (edit sum, at) => { sum += cents[at] }, (edit 
 })
 ```
 
+A time prints the same way by `"{t}"`, by `add_to` and as JSON, and always reads back as the same time. `ascii()` always has six places.
+
+| Its fraction of a second | Places | Example |
+|-|-|-|
+| None | None, and no point | `2027-01-07T09:15:30` |
+| Whole milliseconds | Three | `2027-01-07T09:15:30.250`, `2027-01-07T09:15:30.007` |
+| Anything finer | Six, since three would change the time | `2027-01-07T09:15:30.250001` |
+
 A call that can't give a real time fails with a `Problem`: `:impossible_date`, `:impossible_time`, `:year_out_of_range`, `:malformed` (which includes a time zone) or `:too_precise` (finer than a microsecond).
 
 ## Reporting periods
@@ -124,7 +132,7 @@ Choosing a kind can fail with a `KindProblem`: `:impossible_month`, `:impossible
 All but the year count from 0. A duration of under 28 days is added in one addition, with the fields biased so that the carries ripple (carries.stet). A longer one moves its whole days first. A date's day number, its Monday and its month's length come from tables that its bits index (almanac.stet).
 
 ## Speed
-These are for ten million times in random order over ten years, on a shared Xeon with four cores, where runs vary by half. To measure your own, run `stet build bench/main.stet -o tmp/bench && tmp/bench`. bench/sales_report.stet times a whole report, from parsing to printing, which takes about 0.6 s, and bench/kinds.stet times the other kinds of period and the reports.
+These are for ten million times in random order over ten years, on a shared Xeon with four cores, where runs vary by half. To measure your own, run `stet build bench/main.stet -o tmp/bench && tmp/bench`. bench/sales_report.stet times a whole report, from parsing to printing, which takes about 0.6 s, bench/kinds.stet times the other kinds of period and the reports, and bench/printing.stet times each way to print.
 
 | Job | One core | Four cores |
 |-|-:|-:|
@@ -159,6 +167,7 @@ The tables add about 180 KB to a program, and a call that can use several cores 
 - `moment` is Unix time, and `from_moment` undoes it, failing only outside those years.
 - `parse` accepts exactly the well-formed texts of real times, and gives the time that's in the text. iso_text.stet says what's well formed.
 - What's printed by `"{t}"`, `add_to` or `ascii` reads back as the same time, and `date_text` as the same date.
+- `"{t}"` and `add_to` print no point for a whole second, three places for whole milliseconds, and six for any other time.
 - `sort_times` gives the same times, in order.
 - A kind can be chosen for exactly the months, weekdays and minutes given above, and its periods begin just where that says. `kind.truncate` gives the latest such start, and `periods_between` counts the starts.
 - Every time is between the first and last microsecond of just one period of a kind, and the next period begins a microsecond after that one's last. `period.plus` moves by that many periods, and fails exactly when there's no such period.

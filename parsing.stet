@@ -8,6 +8,7 @@ part of dateword
 const date_size = 10
 const minutes_size = 16
 const seconds_size = 19
+const milliseconds_size = 23
 const full_size = 26
 
 // Reads `2024-02-29`, `2024-02-29T13:45`, `2024-02-29T13:45:59` or `2024-02-29T13:45:59.25`.

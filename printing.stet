@@ -26,17 +26,23 @@ pub fn DateTime.date_text(self) -> Text {
 pub inline fn DateTime.add_to(self, edit text: Text) {
   claim (old text).is_prefix_of(text), is_printed(text[old text.size..], self)
 
+  start = text.size
+
   // The pieces go straight into the text, since copying them from `ascii` stalls on their stores.
   text.reserve(full_size)
   proof pieces_spell(self)
   @each_piece((_, piece) => text.add(piece.as_str()))
 
-  // Cutting an empty fraction off afterward takes no branch.
-  text.truncate(text.size - if @microsecond() == 0 { full_size - seconds_size } else { 0 })
+  // Cutting the unwanted zeros off afterward takes no branch. The division is shared with
+  // `each_piece`, where `% 1000` would be worked out afresh.
+  is_whole_ms = @microsecond() == 1000 * (@microsecond() / 1000)
+  with_fraction = if is_whole_ms { milliseconds_size } else { full_size }
+  text.truncate(start + if @microsecond() == 0 { seconds_size } else { with_fraction })
 }
 
-// A time prints as `2024-02-29T13:45:59`, with six more places if it has a fraction. JSON and the
-// other formats use the same text.
+// A time prints as `2024-02-29T13:45:59`, or with a fraction as `2024-02-29T13:45:59.250`. One
+// that's finer than a millisecond has six places, so that it reads back as the same time. JSON and
+// the other formats use the same text.
 pub DateTime is Shown, FromText {
   inline fn text(self) -> Text {
     claim is_printed(result, self)
@@ -100,7 +106,8 @@ spec fn spells(text: [u8], t: DateTime) -> Bool {
 }
 
 spec fn is_printed(text: [u8], t: DateTime) -> Bool {
-  spells(text, t) and text.size == if t.microsecond() == 0 { 19 } else { 26 }
+  size = if t.microsecond() == 0 { 19 } else if t.microsecond() % 1000 == 0 { 23 } else { 26 }
+  spells(text, t) and text.size == size
 }
 
 pub proof fn what_is_printed_reads_back(time: DateTime) {

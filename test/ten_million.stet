@@ -51,5 +51,10 @@ fn main() {
     text.clear()
     t.add_to(edit text)
     if DateTime.parse(text) != t { panic("{text} doesn't read back") }
+
+    // These times are 34.56 s apart, so all are whole milliseconds.
+    if text.size != if t.microsecond() == 0 { 19 } else { 23 } {
+      panic("{text} has the wrong places")
+    }
   }
 }

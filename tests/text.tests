@@ -1,4 +1,4 @@
-import dateword { DateTime, Problem }
+import dateword { DateTime, Kind, Problem }
 import json { Json }
 import ./model { Sample }
 
@@ -40,6 +40,61 @@ test "a time is printed with a fraction only if it has one" {
   expect DateTime(2024, 2, 29).ascii().as_str() == "2024-02-29T00:00:00.000000"
 }
 
+fn with_ms(milliseconds: Int) -> DateTime { DateTime(2027, 1, 7, 9, 15, 30, milliseconds * 1000) }
+
+test "milliseconds are printed with three places" {
+  expect "{with_ms(250)}" == "2027-01-07T09:15:30.250"
+  expect "{with_ms(7)}" == "2027-01-07T09:15:30.007"
+  expect "{with_ms(100)}" == "2027-01-07T09:15:30.100"
+}
+
+test "the places that are printed don't depend on those that were read" {
+  (given, printed) = each(
+    ("2027-01-07 09:15:30,5", "2027-01-07T09:15:30.500"),
+    ("2027-01-07T09:15:30.500000", "2027-01-07T09:15:30.500"),
+    ("2027-01-07T09:15:30.000", "2027-01-07T09:15:30"),
+    ("2027-01-07", "2027-01-07T00:00:00"),
+    ("0001-01-01T00:00:00.001000", "0001-01-01T00:00:00.001"),
+    ("9999-12-31T23:59:59.999000", "9999-12-31T23:59:59.999"),
+  )
+
+  expect "{DateTime.parse(given)}" == printed
+}
+
+test "milliseconds are printed on either side of a new year" {
+  late = DateTime.parse("2027-12-31T23:59:59.900")
+  expect "{late.plus(99ms)}" == "2027-12-31T23:59:59.999"
+  expect "{late.plus(100ms)}" == "2028-01-01T00:00:00"
+  expect "{late.plus(125ms)}" == "2028-01-01T00:00:00.025"
+}
+
+test "milliseconds are appended and written as JSON with three places" {
+  var text = "at "
+  with_ms(250).add_to(edit text)
+  text.push(',')
+  DateTime.parse("2027-01-07T09:15:30.000").add_to(edit text)
+  expect text == "at 2027-01-07T09:15:30.250,2027-01-07T09:15:30"
+  expect json.encode(with_ms(250)) == `"2027-01-07T09:15:30.250"`
+}
+
+test "milliseconds don't shorten the fixed form, or show in a date or a label" {
+  t = with_ms(250)
+  expect t.ascii().as_str() == "2027-01-07T09:15:30.250000"
+  expect t.date_text() == "2027-01-07"
+  expect Kind.of(:second).period(t).label() == "2027-01-07T09:15:30"
+}
+
+test "a time that's finer than a millisecond keeps six places, and so reads back" {
+  text = "9999-12-31T23:59:59.{each("000001", "000999", "250001", "250100", "999500", "999999")}"
+  t = DateTime.parse(text)
+  expect "{t}" == text
+  expect json.try_decode<DateTime>(json.encode(t)) == t
+}
+
+test "an export that has milliseconds in six places still loads" {
+  expect json.try_decode<DateTime>(`"2027-01-07T09:15:30.250000"`) == with_ms(250)
+}
+
 test "what's printed reads back" (sample: Sample) {
   t = sample.packed()
   expect DateTime.parse("{t}") == t
@@ -56,7 +111,8 @@ fn plain_text(t: DateTime) -> Text {
 fn expect_plain_text(t: DateTime, before: Str) {
   whole = plain_text(t)
   expect t.ascii().as_str() == whole and t.date_text() == whole[..10]
-  expect "{t}" == whole.trim_suffix(".000000")
+  expect "{t}" == if whole.ends_with(".000000") { whole[..19] } else { whole.trim_suffix("000") }
+  expect json.encode(t) == "\"{t}\""
 
   var text: Text = before
   t.add_to(edit text)
@@ -73,6 +129,12 @@ test "every value of every field is printed" {
     day = min(date.day(), model.month_length(n + 1, date.month()))
     t = DateTime(n + 1, date.month(), day, n % 24, n % 60, n / 60 % 60, n % 1000 * 1000 + n / 10)
     expect_plain_text(t, "é")
+  }
+}
+
+test "every millisecond is printed, and so are the microseconds beside it" {
+  for n in 0..1000 {
+    for offset in [-1us, 0us, 1us, 10us, 100us] { expect_plain_text(with_ms(n).plus(offset), "é") }
   }
 }
 
