@@ -169,29 +169,30 @@ The tables add about 180 KB to a program, and a call that can use several cores 
 - What's printed by `"{t}"`, `add_to` or `ascii` reads back as the same time, and `date_text` as the same date.
 - `"{t}"` and `add_to` print no point for a whole second, three places for whole milliseconds, and six for any other time.
 - `sort_times` gives the same times, in order.
-- A kind can be chosen for exactly the months, weekdays and minutes given above, and its periods begin just where that says. `kind.truncate` gives the latest such start, and `periods_between` counts the starts.
+- A kind can be chosen for exactly the months, weekdays and minutes given above, and its periods begin just where the table of kinds says. `kind.truncate` gives the start of a time's period, and `periods_between` is how many periods apart two times are.
 - Every time is between the first and last microsecond of just one period of a kind, and the next period begins a microsecond after that one's last. `period.plus` moves by that many periods, and fails exactly when there's no such period.
 - `count_by` and `count_by_kind` give one group for each period that has a time, earliest first, with exactly its number of times. The counts add up to the list's size.
 - `Groups` finds the total of a time's own period, or adds an empty one, and leaves the others alone. `in_order` lists each period once, earliest first, with its total.
-- `total_by` and `total_by_kind` give one group for each period that has a time, and no others, earliest first. What's in their totals is only tested.
+- `total_by` and `total_by_kind` give one group for each period that has a time, and no others, earliest first.
 - `count_report` has one row for each period that overlaps the range, in order, which is partial exactly if some of it is outside. Each row has exactly its number of times in the range, and the rows and `left_out` add up to the list's size. It fails exactly when the end is before the start or there are too many rows.
-- If `total_report` succeeds, it has the same periods, partial rows and `left_out`, and the range is one that `count_report` accepts. What's in its totals is only tested.
-- Making, parsing, truncating, adding, differences and `ascii` never allocate.
+- When `total_report` succeeds, so would `count_report`, with the same periods, partial rows and `left_out`.
+- Making, parsing or truncating a time never allocates. Nor do the five additions, the differences or `ascii`.
 - Every loop ends, and nothing in the main module panics, short of running out of memory. `total_by`, `total_by_kind` and `total_report` aren't in that module. They pass on a panic of your own `add` or `join`, and only end if those do.
 
 ### Where the proofs stop
+- For `total_by`, `total_by_kind` and `total_report`, the periods are proved, but the totals in them are only tested.
 - They rely on what the tables for the calendar, parsing and printing hold, which every build checks item by item.
 - They rely on Stet's own sorts and parallel loops doing what they say.
-- `Groups` is proved with Int totals, and that includes its not panicking. `total_by`, `total_by_kind` and `total_report` are proved with the totals and closures that this repository's programs pass. Other types of total, such as lists and texts, are only tested.
+- `Groups` is proved with Int totals, and that includes its not panicking. The three calls that total a whole list are proved with the totals and closures that this repository's programs pass. Other types of total, such as lists and texts, are only tested.
 - That a call never allocates is checked in this package's own native build, and not again in yours.
 - Your own `must not panic` can't use the package's proof. It refuses `count_by`, `total_by` and `sort_times`, and may refuse others, such as `truncate`, `plus`, `from_moment` and the calls for kinds and reports. `must only panic explicitly` accepts them all.
-- `Groups.total` lends a place, so it can't have a claim. The claims are on `Groups.position`, which finds that place, and `count_by`'s proof goes through both.
+- `Groups.total` has no claim of its own. What's proved is the private call that finds its total, and `count_by`, which counts through it.
 
 ## What's only tested
 - That `total_by` adds each time once, to its own period's total, joins the parts that have that period in order, and fails with the first failure. It's compared with `Groups`, and checked on ten million times.
 - The same of `total_by_kind` and `total_report`, and that `total_report` only fails for its range or for `add`.
 - Labels, and that no two periods of a kind share one. They're compared with a plain calendar's, and for every kind, checked to keep rising over 1,500 periods at the start, the middle and the end of the years.
-- That grouping allocates nothing for a value. Tests count the bytes that each way of grouping takes as the same times repeat, with the periods close together and far apart, and that a report takes as its times double. One part is proved: in `Groups`, a known plain day, month, quarter or year never reaches the code that adds to the index.
+- That grouping allocates nothing for a value. Tests count the bytes that each way of grouping takes as the same times repeat, with the periods close together and far apart, and that a report takes as its times double. One part is proved: `Groups` adds nothing to its index for a plain day, month, quarter or year that it has already seen.
 - That the fast paths accept ordinary input. The proofs show that the answer is right on any path. No test has a time limit for grouping or sorting, so only the benchmarks would show that a call had stopped using one.
 - Which `Problem`, `KindProblem` or `RangeProblem` a failure has, and that JSON uses the printed text.
 
