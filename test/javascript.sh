@@ -15,6 +15,9 @@ run_export() {
   "$out/native" "$@" | cmp - "$out/text"
 }
 
+stet build test/javascript/appending_speed.stet --js "$out"
+node "$out/appending_speed.js"
+
 stet build test/javascript/export.stet --js "$out"
 stet build test/javascript/export.stet -o "$out/native"
 
