@@ -14,7 +14,8 @@
 8. The periods of a kind have no gap or overlap: every time is in just one, and the next begins a microsecond after its last.
 9. No two periods of one kind share a label.
 10. A report lists each period of its range once, in order, and its counts plus the number left out equal the number of times given.
-11. A time gives the same text whether it's put into other text, appended or written as JSON.
+11. A time gives the same text whether it's put into other text, appended or written as JSON, in every build.
+12. Appending times to one text takes a time that grows in step with their number. In JavaScript it takes at most about twice as long as putting each into a text of its own first, however long the text already is.
 
 ## Other rules
 - A time's fraction prints with three decimal places if it's a whole number of milliseconds, and with six otherwise, never four or five. A time with no fraction has no point.

@@ -30,7 +30,7 @@ demo/main.stet is a longer example, which also handles bad input. Build and run 
 | `DateTime(year, month, day, …)` | A time. The hour, minute, second and microsecond default to 0. |
 | `DateTime.parse(text)` | Reads `2024-02-29`, with an optional `T13:45`, `T13:45:59` or `T13:45:59.25`. A space can replace the T. |
 | `"{t}"`, `date_text()`, `ascii()` | ISO 8601 text, just the date, or all 26 characters in an array. JSON uses the first. |
-| `add_to(edit text)` | Appends `"{t}"` to a Text. It's the fast way to print many times. |
+| `add_to(edit text)` | Appends `"{t}"` to a Text. It's the fast way to print many times, in JavaScript too, however long the text is. |
 | `word()`, `DateTime.from_word(n)` | The integer, and back. `orders.sort_by_int(o => o.placed.word())` is a fast sort of records. |
 | `sort_times(edit times)` | Sorts a list of times in place, and is faster still. |
 | `moment()`, `DateTime.from_moment(m)` | Unix time, and back, taking the fields as UTC. |
@@ -151,6 +151,8 @@ These are for ten million times in random order over ten years, on a shared Xeon
 
 Grouping allocates for a new period, a new day of a week or a new month of a fiscal period, and not for a value. An hour, a minute, a second or a slot may allocate once more when it's seen again, and `count_by` may give a longer list a wider table of counts, of up to 4 MB for each part. It's quickest when the periods are close together. With millions of groups it takes seconds: about 1.2 s by day with the times spread over all 9,999 years, and 2 to 3 s by minute or second over the ten years. Slots are slower than hours too: those of 90 minutes take about 0.5 s, or 20 ms in `count_report`. `sort_times` normally needs about 2 MB for each core, and the times above are with AVX-512.
 
+`add_to` takes no branch on a time's precision in a native release. A plain `stet build` of your own project gets the code that JavaScript does, where times that mix precisions at random take about 150 ms. In JavaScript, 100,000 times take about 0.1 s.
+
 A report's time and memory also grow with its range, even where that has no times. One of 200 years by week takes about 9 ms to count. The longest, ten million rows, takes about 0.5 s to count and 2.5 s to total, and the rows take 320 MB.
 
 The tables add about 180 KB to a program, and a call that can use several cores adds about 1 MB.
@@ -194,6 +196,7 @@ The tables add about 180 KB to a program, and a call that can use several cores 
 - Labels, and that no two periods of a kind share one. They're compared with a plain calendar's, and for every kind, checked to keep rising over 1,500 periods at the start, the middle and the end of the years.
 - That grouping allocates nothing for a value. Tests count the bytes that each way of grouping takes as the same times repeat, with the periods close together and far apart, and that a report takes as its times double. One part is proved: `Groups` adds nothing to its index for a plain day, month, quarter or year that it has already seen.
 - That the fast paths accept ordinary input. The proofs show that the answer is right on any path. No test has a time limit for grouping or sorting, so only the benchmarks would show that a call had stopped using one.
+- That appending in JavaScript doesn't slow down as the text grows, and gives the same text as a native build. test/javascript.sh checks both, and needs node.
 - Which `Problem`, `KindProblem` or `RangeProblem` a failure has, and that JSON uses the printed text.
 
 The tests also compare the package with a plain calendar, a plain parser and printer, and std's calendar. test/callers_guards.sh checks that the generic code leaves no guard for a caller to prove, and slow/as_a_dependency.sh proves four programs in a project that has added the package.

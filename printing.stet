@@ -2,6 +2,8 @@
 
 part of dateword
 
+type PrintedSize = Size where it == seconds_size or it == milliseconds_size or it == full_size
+
 // All 26 characters, as in `2024-02-29T13:45:59.000000`, for a caller that mustn't allocate or
 // wants a fixed width. A prefix of it names a period: the first 7 are the month, for instance.
 pub inline fn DateTime.ascii(self) -> [Ascii; 26] {
@@ -10,7 +12,7 @@ pub inline fn DateTime.ascii(self) -> [Ascii; 26] {
 
   var out = [Ascii(0); 26]
   proof pieces_spell(self)
-  @each_piece((at, piece) => out[at..at + piece.size].copy_from(piece))
+  @each_piece(full_size, (at, piece) => out[at..at + piece.size].copy_from(piece))
   out
 }
 
@@ -26,18 +28,37 @@ pub fn DateTime.date_text(self) -> Text {
 pub inline fn DateTime.add_to(self, edit text: Text) {
   claim (old text).is_prefix_of(text), is_printed(text[old text.size..], self)
 
-  start = text.size
+  // A release needs these to know that both ways below give the same text.
+  claim text == old text + @ascii()[..@printed_size()].as_str()
+  claim never panics
+  claim terminates
 
-  // The pieces go straight into the text, since copying them from `ascii` stalls on their stores.
-  text.reserve(full_size)
+  // In JavaScript, cutting a text copies all of it. That build has no vectors, and Stet has no more
+  // direct way to tell.
   proof pieces_spell(self)
-  @each_piece((_, piece) => text.add(piece.as_str()))
+  if has_vectors() { @add_and_cut(edit text) } else { @add_up_to(@printed_size(), edit text) }
+}
 
-  // Cutting the unwanted zeros off afterward takes no branch. The division is shared with
-  // `each_piece`, where `% 1000` would be worked out afresh.
+// Cutting the unwanted zeros off afterward takes no branch, so natively it's over twice as fast for
+// a list that mixes precisions. A JavaScript build warns of the cut, but only reaches it with a new
+// text.
+inline fn DateTime.add_and_cut(self, edit text: Text) {
+  start = text.size
+  text.reserve(full_size)
+  @add_up_to(full_size, edit text)
+  text.truncate(start + @printed_size())
+}
+
+// The pieces go straight into the text, since copying them from `ascii` stalls on their stores.
+inline fn DateTime.add_up_to(self, size: PrintedSize, edit text: Text) {
+  @each_piece(size, (_, piece) => text.add(piece.as_str()))
+}
+
+inline fn DateTime.printed_size(self) -> PrintedSize {
+  // The division is shared with `each_piece`, where `% 1000` would be worked out afresh.
   is_whole_ms = @microsecond() == 1000 * (@microsecond() / 1000)
   with_fraction = if is_whole_ms { milliseconds_size } else { full_size }
-  text.truncate(start + if @microsecond() == 0 { seconds_size } else { with_fraction })
+  if @microsecond() == 0 { seconds_size } else { with_fraction }
 }
 
 // A time prints as `2024-02-29T13:45:59`, or with a fraction as `2024-02-29T13:45:59.250`. One
@@ -48,7 +69,8 @@ pub DateTime is Shown, FromText {
     claim is_printed(result, self)
 
     var text = ""
-    @add_to(edit text)
+    proof pieces_spell(self)
+    @add_and_cut(edit text)
     text
   }
 
@@ -61,15 +83,19 @@ pub DateTime is Shown, FromText {
   }
 }
 
-// Calls `put` with the position and the characters of each piece, in order.
-inline fn DateTime.each_piece(self, put: fn(Size, [Ascii])) {
+// Calls `put` with the position and the characters of each piece, in order, until there are `size`
+// characters.
+inline fn DateTime.each_piece(self, size: PrintedSize, put: fn(Size, [Ascii])) {
   thousands = @microsecond() / 1000
   put(0, year_texts[@year()])
   put(4, date_texts[(@word >> layout.day_shift) & 511])
   put(10, clock_texts[(@word >> layout.minute_shift) & 2047])
+  if size == seconds_size { return put(16, second_texts[@second()][..3]) }
   put(16, second_texts[@second()])
   put(20, triple_texts[thousands][..3])
-  put(23, triple_texts[@microsecond() - 1000 * thousands][..3])
+  if size == full_size {
+    put(23, triple_texts[@microsecond() - 1000 * thousands][..3])
+  }
 }
 
 // Each table covers every value of its field's bits, so that reading it needs no bounds check.

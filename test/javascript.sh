@@ -15,6 +15,8 @@ run_export() {
   "$out/native" "$@" | cmp - "$out/text"
 }
 
+stet test --js tests/text.tests
+
 stet build test/javascript/appending_speed.stet --js "$out"
 node "$out/appending_speed.js"
 

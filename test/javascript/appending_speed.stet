@@ -3,8 +3,9 @@
 import dateword { DateTime }
 import random
 
-const batch_size = 2000
-const rounds = 15
+// A batch is far shorter than a turn on a shared core, so most run without a break.
+const batch_size = 200
+const rounds = 150
 
 // Each time is a random number of one of `steps` after the earliest.
 fn stamped_times(steps: [Duration]) -> List<DateTime> {
