@@ -1,7 +1,7 @@
 # Notes
 
 ## Open questions about the spec
-- Should a time that's finer than a millisecond print with three places too? The ticket "Print fractions of a second as milliseconds" asks for three, and all its cases are whole milliseconds. But `.250001` would then print as `.250` and read back as another time, even from JSON, which breaks rule 6. So such a time keeps its six places. Cutting or rounding it would mean giving up that rule.
+None.
 
 ## Rules that must always hold
 1. Integer order is time order: the earlier of two times always has the smaller word.
@@ -16,6 +16,7 @@
 10. A report lists each period of its range once, in order, and its counts plus the number left out equal the number of times given.
 11. A time gives the same text whether it's put into other text, appended or written as JSON, in every build.
 12. Appending times to one text takes a time that grows in step with their number. In JavaScript it takes at most about twice as long as putting each into a text of its own first, however long the text already is.
+13. Looking a total up gives just what the list of totals shows for that time's period, or none if it isn't listed, and never changes that list.
 
 ## Other rules
 - A time's fraction prints with three decimal places if it's a whole number of milliseconds, and with six otherwise, never four or five. A time with no fraction has no point.
