@@ -24,7 +24,7 @@ None.
 - `24:00` and a leap second's `:60` are impossible times.
 - A month's last day isn't sticky: February 28 plus one month is March 28.
 - `months_since` is the most months that `plus_months` can go from the start toward the time without passing it, so January 31 to February 28 is one month.
-- A period with no values has no group, though it has a row in a report. `Groups.total` adds its period even if the total is only read.
+- A period with no values has no group, though it has a row in a report.
 - `total_by` splits a list of 131,072 times or more into two to four parts, by its size alone, so a total of floats is the same on every machine. It joins them in order.
 - A failure of `total_by`'s `add` stops only its own part. The others run to their end, so a panic in one of them still ends the call.
 - Totals by a kind or over a range split the list in the same places as `total_by`, and fail in the same way. Times outside the range count toward the list's size, and `add` isn't called for them.

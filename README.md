@@ -42,8 +42,26 @@ demo/main.stet is a longer example, which also handles bad input. Build and run 
 | `months_since(start)` | The whole months that have passed. |
 | `periods_since(start, unit)` | How many periods later a time's is. From 23:59 to 00:01 is one day. |
 | `count_by(times, unit)` | The number of times in each period, earliest first. |
-| `Groups.new(unit, empty)`, `total(time)`, `in_order()` | A total of your own for each period. The times can come in any order. |
+| `Groups.new(unit, empty)`, `in_order()` | A total of your own for each period, and the list of them, earliest first. |
+| `groups.total(time)` | The total of a time's period, to change. It adds that period if it's new, even if you only read the total. The times can come in any order. |
+| `groups.get(time)` | That total, to read, or none if the period isn't listed. It changes nothing. |
 | `total_by(times, unit, empty, add, join)` | The same totals for a whole list at once, earliest first. |
+
+To compare with last week, use `get`. Reading `sales.total(…)` would add that week to the list, with 0.
+
+```stet
+today = DateTime(2027, 1, 7)
+var sales = Groups.new(:week, 0)
+sales.total(today) += 40
+
+if sales.get(today.plus_days(-7)) is some(last_week) {
+  Console.print("{sales.get(today) else 0} this week, and {last_week} last week")
+} else {
+  Console.print("nothing last week")  // This is printed, and there's still just one week.
+}
+```
+
+`get` works for any kind of period and type of total, and on a `Groups` that you can only read. It goes straight to the period, however many there are. It lends you the total, so to keep a list or a text while you change the `Groups`, write `copy names.get(time)`.
 
 `count_by`, `total_by` and `sort_times` share a long list among several cores. `total_by` is in a module of its own. `add` gets a position in `times`. Where two parts of the list have the same period, `join` adds the later one's total to the earlier one's. Both started as `empty`, so add anything that should count just once, such as an opening balance, afterward.
 
@@ -117,7 +135,7 @@ FY2027-Q4 $25 so far
 | `period.first()`, `last()` | Its first and last microsecond. |
 | `period.label()`, `"{period}"` | Its name, which no other period of its kind has. |
 | `period.plus(steps)` | A later period, or an earlier one. It fails with `:year_out_of_range` if that's wholly outside the years. |
-| `count_by_kind`, `Groups.by_kind`, `total_by_kind` | The three ways of grouping, with a kind in place of the unit. They leave out empty periods. |
+| `count_by_kind`, `Groups.by_kind`, `total_by_kind` | The three ways of grouping, with a kind in place of the unit. They leave out empty periods, except one that you've asked `Groups.total` for. |
 | `count_report(times, kind, start, end)` | A `Report` of counts. |
 | `total_report(times, kind, start, end, empty, add, join)` | A `Report` of your own totals, which are made as `total_by`'s are. It's in that module. |
 

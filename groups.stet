@@ -36,10 +36,17 @@ pub fn Groups.by_kind(kind: Kind, take empty: Total) -> Groups<Total> {
   Groups { kind, empty, index: PeriodIndex(kind.shift()) }
 }
 
-// The total for the period that `time` is in, to change in place. A new period is added.
+// The total for the period that `time` is in, to change in place. A new period is added, even if
+// its total is only read. `get` doesn't add one.
 pub fn Groups.total(edit self, time: DateTime) -> edit Total {
   position = @position(time)
   @totals[position]
+}
+
+// The total for the period that `time` is in, or none if `in_order` doesn't list that period.
+pub fn Groups.get(self, time: DateTime) -> read Total? {
+  // The index has every period's start, but may not have the period's other days or months.
+  @totals.get(@index.get(@kind.truncate(time).word))
 }
 
 // The periods that have been seen, earliest first.

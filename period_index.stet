@@ -73,6 +73,13 @@ pub inline fn PeriodIndex.in_pages(self, word: Word) -> Size {
   @far_days.get(word)
 }
 
+// The position for a word, or `vacant` if it has none.
+pub fn PeriodIndex.get(self, word: Word) -> Size {
+  if Size.of(@in_window(word)) is some(near) { return near }
+  if @shift >= layout.day_shift { return @in_pages(word) }
+  @far_times.get(word >> @shift) else vacant
+}
+
 // The position for a word, which becomes `new` if it has none.
 pub fn PeriodIndex.get_or_put(edit self, word: Word, new: Size) -> Size {
   proved require new != vacant

@@ -17,7 +17,7 @@ group() {
       $2
     }
 
-    Console.print("{groups.in_order().size}")
+    Console.print("{groups.in_order().size} {groups.get(start) is none}")
   }
 
   _ = total_by(times, :week, $1, (edit sum, at) => { $2 }, (edit sum, more) => { $3 })

@@ -1,6 +1,7 @@
 // Groups ten million times in a built program, on every core, and checks every count against std's
-// calendar. Then it sorts them, from any order and from nearly the right one, and prints them.
-import dateword { DateTime, Unit, count_by, sort_times }
+// calendar. Then it sorts them, from any order and from nearly the right one, looks up their totals
+// and prints them.
+import dateword { DateTime, Groups, Unit, count_by, sort_times }
 import time
 import dateword/totals { total_by }
 
@@ -45,6 +46,13 @@ fn main() {
   for at in 0..size - 7 by 7 { times[at..at + 7].reverse() }
   sort_times(edit times)
   if times != in_order { panic("the logged times weren't sorted") }
+
+  // Each time is in a second of its own, and a look-up that searched those would take hours.
+  var positions = Groups.new(:second, 0)
+  for at in 0..size by 2 { positions.total(times[at]) = at }
+  for at, t in times {
+    if positions.get(t) != if at % 2 == 0 { at } else { none } { panic("{t} has the wrong total") }
+  }
 
   var text = ""
   for t in times {
