@@ -17,11 +17,11 @@ run_export() {
 
 stet test --js tests/text.tests
 
-stet build test/javascript/appending_speed.stet --js "$out"
+stet build tests/javascript/appending_speed.stet --js "$out"
 node "$out/appending_speed.js"
 
-stet build test/javascript/export.stet --js "$out"
-stet build test/javascript/export.stet -o "$out/native"
+stet build tests/javascript/export.stet --js "$out"
+stet build tests/javascript/export.stet -o "$out/native"
 
 run_export 1 ""
 expect $(wc -c < "$out/text") 2399600
