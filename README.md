@@ -187,16 +187,17 @@ The tables add about 180 KB to a program, and a call that can use several cores 
 - `moment` is Unix time, and `from_moment` undoes it, failing only outside those years.
 - `parse` accepts exactly the well-formed texts of real times, and gives the time that's in the text. iso_text.stet says what's well formed.
 - What's printed by `"{t}"`, `add_to` or `ascii` reads back as the same time, and `date_text` as the same date.
-- `"{t}"` and `add_to` print no point for a whole second, three places for whole milliseconds, and six for any other time.
+- `"{t}"` and `add_to` print no point for a whole second, three places for whole milliseconds, and six for any other time. `add_to` keeps what the text had, and its two ways of appending, for builds with vectors and without, give the same text.
 - `sort_times` gives the same times, in order.
 - A kind can be chosen for exactly the months, weekdays and minutes given above, and its periods begin just where the table of kinds says. `kind.truncate` gives the start of a time's period, and `periods_between` is how many periods apart two times are.
 - Every time is between the first and last microsecond of just one period of a kind, and the next period begins a microsecond after that one's last. `period.plus` moves by that many periods, and fails exactly when there's no such period.
 - `count_by` and `count_by_kind` give one group for each period that has a time, earliest first, with exactly its number of times. The counts add up to the list's size.
 - `Groups` finds the total of a time's own period, or adds an empty one, and leaves the others alone. `in_order` lists each period once, earliest first, with its total.
+- `Groups.get` gives the total that `in_order` lists for a time's period, and none exactly if that isn't listed. It can't change the `Groups`, which it only borrows to read.
 - `total_by` and `total_by_kind` give one group for each period that has a time, and no others, earliest first.
 - `count_report` has one row for each period that overlaps the range, in order, which is partial exactly if some of it is outside. Each row has exactly its number of times in the range, and the rows and `left_out` add up to the list's size. It fails exactly when the end is before the start or there are too many rows.
 - When `total_report` succeeds, so would `count_report`, with the same periods, partial rows and `left_out`.
-- Making, parsing or truncating a time never allocates. Nor do the five additions, the differences or `ascii`.
+- Making, parsing or truncating a time never allocates. Nor do the five additions, the differences, `ascii` or `Groups.get`.
 - Every loop ends, and nothing in the main module panics, short of running out of memory. `total_by`, `total_by_kind` and `total_report` aren't in that module. They pass on a panic of your own `add` or `join`, and only end if those do.
 
 ### Where the proofs stop
@@ -206,6 +207,7 @@ The tables add about 180 KB to a program, and a call that can use several cores 
 - `Groups` is proved with Int totals, and that includes its not panicking. The three calls that total a whole list are proved with the totals and closures that this repository's programs pass. Other types of total, such as lists and texts, are only tested.
 - That a call never allocates is checked in this package's own native build, and not again in yours.
 - Your own `must not panic` can't use the package's proof. It refuses `count_by`, `total_by` and `sort_times`, and may refuse others, such as `truncate`, `plus`, `from_moment` and the calls for kinds and reports. `must only panic explicitly` accepts them all.
+- The proofs are of the Stet source. The JavaScript that's generated from it is only tested.
 - `Groups.total` has no claim of its own. What's proved is the private call that finds its total, and `count_by`, which counts through it.
 
 ## What's only tested
@@ -214,6 +216,7 @@ The tables add about 180 KB to a program, and a call that can use several cores 
 - Labels, and that no two periods of a kind share one. They're compared with a plain calendar's, and for every kind, checked to keep rising over 1,500 periods at the start, the middle and the end of the years.
 - That grouping allocates nothing for a value. Tests count the bytes that each way of grouping takes as the same times repeat, with the periods close together and far apart, and that a report takes as its times double. One part is proved: `Groups` adds nothing to its index for a plain day, month, quarter or year that it has already seen.
 - That the fast paths accept ordinary input. The proofs show that the answer is right on any path. No test has a time limit for grouping or sorting, so only the benchmarks would show that a call had stopped using one.
+- That `Groups.get` doesn't search the periods. A script looks up ten million times among five million.
 - That appending in JavaScript doesn't slow down as the text grows, and gives the same text as a native build. test/javascript.sh checks both, and needs node.
 - Which `Problem`, `KindProblem` or `RangeProblem` a failure has, and that JSON uses the printed text.
 

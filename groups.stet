@@ -45,6 +45,15 @@ pub fn Groups.total(edit self, time: DateTime) -> edit Total {
 
 // The total for the period that `time` is in, or none if `in_order` doesn't list that period.
 pub fn Groups.get(self, time: DateTime) -> read Total? {
+  claim (result is none) == not @starts.has(period_of(time, @kind))
+  claim every at, start in @starts {
+    if start == period_of(time, @kind) { result is some(total) and identical(total, @totals[at]) }
+  }
+
+  claim never allocates
+
+  proof a_start_is_its_own_period(time, @kind)
+
   // The index has every period's start, but may not have the period's other days or months.
   @totals.get(@index.get(@kind.truncate(time).word))
 }
@@ -168,4 +177,15 @@ internal spec fn are_in_order<Total: Owned + Copy>(groups: [Group<Total>]) -> Bo
   every j in 0..groups.size {
     every i in 0..j { groups[i].start.word < groups[j].start.word }
   }
+}
+
+pub proof fn a_look_up_gives_what_is_listed(groups: Groups<Int>, time: DateTime) {
+  spec (listed, start) = (groups.in_order(), groups.kind.truncate(time))
+
+  claim (groups.get(time) is none) == every group in listed { group.start != start }
+  claim every group in listed {
+    if group.start == start { groups.get(time) == group.total }
+  }
+
+  is_its_period(time, groups.kind)
 }

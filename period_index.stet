@@ -75,6 +75,8 @@ pub inline fn PeriodIndex.in_pages(self, word: Word) -> Size {
 
 // The position for a word, or `vacant` if it has none.
 pub fn PeriodIndex.get(self, word: Word) -> Size {
+  claim result == @find(word)
+
   if Size.of(@in_window(word)) is some(near) { return near }
   if @shift >= layout.day_shift { return @in_pages(word) }
   @far_times.get(word >> @shift) else vacant
