@@ -141,7 +141,7 @@ FY2027-Q4 $25 so far
 
 A range has its start and not its end. A report's `rows` are the periods that overlap it, earliest first, each with its `period`, its `total` and whether it `is_partial`, meaning that some of the period is outside the range. A row with no times has 0 or `empty`. A time outside the range adds to no row, and `left_out` is how many there were.
 
-Choosing a kind can fail with a `KindProblem`: `:impossible_month`, `:impossible_weekday` or `:impossible_slot`. A report can fail with a `RangeProblem`, before it reads any time: `:end_before_start`, or `:too_many_rows` for more than 10,000,000.
+Choosing a kind can fail with a `KindProblem`: `:impossible_month`, `:impossible_weekday` or `:impossible_slot`. A report can fail with a `RangeProblem`, before it reads any time: `:end_before_start`, or `:too_many_rows` for more than 10,000,000. Every row has its own total, so a long report of large totals can take gigabytes (see Speed).
 
 ## The word
     bits   59-46   45-44     43-42              41-37   36-32   31-26    25-20    19-0
@@ -171,7 +171,18 @@ Grouping allocates for a new period, a new day of a week or a new month of a fis
 
 `add_to` takes no branch on a time's precision in a native release. A plain `stet build` of your own project gets the code that JavaScript does, where times that mix precisions at random take about 150 ms. In JavaScript, 100,000 times take about 0.1 s.
 
-A report's time and memory also grow with its range, even where that has no times. One of 200 years by week takes about 9 ms to count. The longest, ten million rows, takes about 0.5 s to count and 2.5 s to total, and the rows take 320 MB.
+A report's time and memory also grow with its range, even where that has no times. One of 200 years by week takes about 9 ms to count. The longest, ten million rows, takes about 0.5 s to count and 2.5 s to total. Its rows take 320 MB if each total is one Int or F64, as a count is.
+
+For other totals, multiply the number of rows by 24 bytes plus the size of one total, since even a row with no times has its own copy of `empty`. An Int or an F64 is 8 bytes, and a record or an array is the sum of its parts. A List or a Text is 24 bytes plus what it holds, which the allocator may round up by a quarter, or to 16 bytes. The limit on rows doesn't limit this, so end a range where your data ends. These were measured for ten times, by day from 2020-01-01 up to 9999-12-31, which is 2,914,634 rows:
+
+| `empty` | Bytes for a row | In all |
+|-|-|-:|
+| `0` | 24 + 8 | 95 MB |
+| A record of four Ints | 24 + 32 | 165 MB |
+| An array of 100 Ints | 24 + 800 | 2.4 GB |
+| A List of 100 Ints | 24 + 24 + 800, and rounding | 2.8 GB |
+
+Until `total_report` returns, each of a list's parts also keeps a total for every period that it has a time in, and a few dozen bytes to find it. So if most rows have times, allow for up to four more totals for each.
 
 The tables add about 180 KB to a program, and a call that can use several cores adds about 1 MB.
 

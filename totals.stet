@@ -60,8 +60,8 @@ pub fn total_by_kind<Total: Owned + Copy, E>(
 }
 
 // A total of your own for each period from `start` up to but not including `end`. It's `empty` for
-// a period with no times. `add` and `join` are as for `total_by`, and a time outside the range
-// isn't passed to `add`.
+// a period with no times, and each such row takes the memory of a copy. `add` and `join` are as for
+// `total_by`, and a time outside the range isn't passed to `add`.
 pub fn total_report<Total: Owned + Copy, E>(
   times: [DateTime],
   kind: Kind,
