@@ -26,8 +26,7 @@ None.
 - `months_since` is the most months that `plus_months` can go from the start toward the time without passing it, so January 31 to February 28 is one month.
 - A period with no values has no group, though it has a row in a report.
 - `total_by` splits a list of 131,072 times or more into two to four parts, by its size alone, so a total of floats is the same on every machine. It joins them in order.
-- A failure of `total_by`'s `add` stops only its own part. The others run to their end, so a panic in one of them still ends the call.
-- Totals by a kind or over a range split the list in the same places as `total_by`, and fail in the same way. Times outside the range count toward the list's size, and `add` isn't called for them.
+- Totals by a kind or over a range split the list in the same places as `total_by`. `add` isn't called for a time outside the range.
 - Weeks chosen to begin on Monday are the same kind as plain weeks. A fiscal year that begins in January is still labeled `FY2027`, and a slot of 1,440 minutes `2027-01-07T00:00`.
 - A period that's cut short by the years 1 to 9999 isn't partial for that reason. The very last period is always partial, since a range's end is never in it.
 - A report whose start equals its end has no rows, even in the middle of a period.

@@ -73,6 +73,8 @@ weeks = total_by(times, :week, 0, (edit sum, at) => { sum += cents[at] }, (edit 
 })
 ```
 
+**A failure of `add` may not stop a long list.** With up to 131,071 times, nothing is added after the first failure. A list of 131,072 or more is split into two to four parts, on any machine, and a failure stops only its own part. So `add` may still be called for later positions, and if it panics for one, the call panics and you get no failure. Otherwise you get the failure at the earliest position, whichever happened first. So have `add` fail, and not panic, for every bad row. The same goes for `total_by_kind` and `total_report`, where times outside the range count toward the list's size.
+
 A time prints the same way by `"{t}"`, by `add_to` and as JSON, and always reads back as the same time. `ascii()` always has six places.
 
 | Its fraction of a second | Places | Example |
@@ -137,7 +139,7 @@ FY2027-Q4 $25 so far
 | `period.plus(steps)` | A later period, or an earlier one. It fails with `:year_out_of_range` if that's wholly outside the years. |
 | `count_by_kind`, `Groups.by_kind`, `total_by_kind` | The three ways of grouping, with a kind in place of the unit. They leave out empty periods, except one that you've asked `Groups.total` for. |
 | `count_report(times, kind, start, end)` | A `Report` of counts. |
-| `total_report(times, kind, start, end, empty, add, join)` | A `Report` of your own totals, which are made as `total_by`'s are. It's in that module. |
+| `total_report(times, kind, start, end, empty, add, join)` | A `Report` of your own totals, which are made, and fail, as `total_by`'s do. It's in that module. |
 
 A range has its start and not its end. A report's `rows` are the periods that overlap it, earliest first, each with its `period`, its `total` and whether it `is_partial`, meaning that some of the period is outside the range. A row with no times has 0 or `empty`. A time outside the range adds to no row, and `left_out` is how many there were.
 
@@ -222,7 +224,7 @@ The tables add about 180 KB to a program, and a call that can use several cores 
 - `Groups.total` has no claim of its own. What's proved is the private call that finds its total, and `count_by`, which counts through it.
 
 ## What's only tested
-- That `total_by` adds each time once, to its own period's total, joins the parts that have that period in order, and fails with the first failure. It's compared with `Groups`, and checked on ten million times.
+- That `total_by` adds each time once, to its own period's total, joins the parts that have that period in order, and fails with the earliest failure, after which a list of under 131,072 times has nothing added. It's compared with `Groups`, and checked on ten million times.
 - The same of `total_by_kind` and `total_report`, and that `total_report` only fails for its range or for `add`.
 - Labels, and that no two periods of a kind share one. They're compared with a plain calendar's, and for every kind, checked to keep rising over 1,500 periods at the start, the middle and the end of the years.
 - That grouping allocates nothing for a value. Tests count the bytes that each way of grouping takes as the same times repeat, with the periods close together and far apart, and that a report takes as its times double. One part is proved: `Groups` adds nothing to its index for a plain day, month, quarter or year that it has already seen.

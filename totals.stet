@@ -20,6 +20,9 @@ import ./dateword {
 // to its period's total. The list may be split, and where two parts have the same period, `join`
 // adds the later one's total to the earlier one's. Both started as `empty`, so add anything that
 // should count just once, such as an opening balance, afterward.
+//
+// If `add` fails, this gives the failure at the earliest position. But from 131,072 times, `add`
+// may still be called for later ones, and a panic there ends the call.
 pub fn total_by<Total: Owned + Copy, E>(
   times: [DateTime],
   unit: Unit,
