@@ -201,9 +201,9 @@ inline fn join_parts<Total: Owned + Copy>(
 
   // Putting them in order keeps the same periods.
   prove are_periods_of(all.starts, times, kind)
-  prove every at, group in groups { starts[at] == group.start }
-  prove every start in all.starts { starts.has(start) }
-  prove every start in starts { all.starts.has(start) }
+  prove every at, group in groups { starts[at] == group.start }  // Each group has its start.
+  prove every start in all.starts { starts.has(start) }          // None is lost,
+  prove every start in starts { all.starts.has(start) }          // and none is added.
   groups
 }
 

@@ -150,7 +150,7 @@ proof fn a_key_adds_its_count(
 
   // The earlier keys' periods are no later than this one's.
   prove every other in done { period_of(other, kind).word <= start.word } by {
-    periods_keep_order(other, time, kind)
+    periods_keep_order(other, time, kind)  // A smaller key never has a later period.
   }
 
   prove every group in before { group.start.word <= start.word }

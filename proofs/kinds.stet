@@ -63,6 +63,7 @@ proof fn a_slot_starts_on_a_multiple(t: DateTime, minutes: SlotMinutes) {
   claim starts_a_unit(t, :minute) == (elapsed(t) % 60_000_000 == 0)
   claim (t.hour() * 60 + t.minute()) % minutes == periods_passed(t, :minute) % minutes
 
+  // Slots divide a day, so counting from midnight is the same as counting from the year 1.
   a_day_is_whole_slots(days(t), t.hour() * 60 + t.minute(), minutes)
 }
 
