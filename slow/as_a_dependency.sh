@@ -21,7 +21,7 @@ done
 
 # An inline function's guards are proved as part of its caller, so several calls in one are harder.
 cat > src/main.stet <<'END'
-import local/dateword { DateTime }
+import local/dateword { DateTime, Groups }
 import local/dateword/totals { total_by }
 
 fn main() {
@@ -33,6 +33,10 @@ fn main() {
   Console.print("{weeks.size} weeks")
   months = total_by(times, :month, 0, (edit n, _) => { n += 1 }, (edit n, more) => { n += more })
   Console.print("{months.size} months")
+
+  var logs = Groups.new(:week, Text(""))
+  for time in times { time.add_to(edit logs.total(time)) }
+  Console.print("{logs.get(first)?.size else 0} bytes in the first week")
 }
 END
 stet prove
