@@ -1,7 +1,7 @@
 # Notes
 
 ## Open questions about the spec
-None.
+- Does "a native build is no slower than today" cover a caller's plain `stet build`, or only a release? A release is as fast as before. But Stet only lets a package choose its code by target in a release, so a caller's plain build gets the `add_to` that JavaScript needs. For ten million times of one precision, that takes 47 to 61 ms against 55 ms, but for a random mix of precisions it takes 150 ms. No single way was found that's as fast natively and doesn't stall in JavaScript.
 
 ## Rules that must always hold
 1. Integer order is time order: the earlier of two times always has the smaller word.

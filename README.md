@@ -171,7 +171,7 @@ These are for ten million times in random order over ten years, on a shared Xeon
 
 Grouping allocates for a new period, a new day of a week or a new month of a fiscal period, and not for a value. An hour, a minute, a second or a slot may allocate once more when it's seen again, and `count_by` may give a longer list a wider table of counts, of up to 4 MB for each part. It's quickest when the periods are close together. With millions of groups it takes seconds: about 1.2 s by day with the times spread over all 9,999 years, and 2 to 3 s by minute or second over the ten years. Slots are slower than hours too: those of 90 minutes take about 0.5 s, or 20 ms in `count_report`. `sort_times` normally needs about 2 MB for each core, and the times above are with AVX-512.
 
-`add_to` takes no branch on a time's precision in a native release. A plain `stet build` of your own project gets the code that JavaScript does, where times that mix precisions at random take about 150 ms. In JavaScript, 100,000 times take about 0.1 s.
+`add_to` takes the same time for any precision in a native release. In a plain `stet build` of your own project it branches on the precision, as it does in JavaScript, so a random mix of whole seconds, milliseconds and finer times takes about 150 ms. In JavaScript, 100,000 times take about 0.3 s.
 
 A report's time and memory also grow with its range, even where that has no times. One of 200 years by week takes about 9 ms to count. The longest, ten million rows, takes about 0.5 s to count and 2.5 s to total. Its rows take 320 MB if each total is one Int or F64, as a count is.
 
