@@ -63,7 +63,7 @@ if sales.get(today.plus_days(-7)) is some(last_week) {
 
 `get` works for any kind of period and type of total, and on a `Groups` that you can only read. It goes straight to the period, however many there are. It lends you the total, so to keep a list or a text while you change the `Groups`, write `copy names.get(time)`.
 
-`count_by`, `total_by` and `sort_times` share a long list among several cores. `total_by` is in a module of its own. `add` gets a position in `times`. Where two parts of the list have the same period, `join` adds the later one's total to the earlier one's. Both started as `empty`, so add anything that should count just once, such as an opening balance, afterward.
+`count_by`, `total_by` and `sort_times` share a long list among several cores. `total_by` is in a module of its own. `add` gets a position in `times`. Where two parts of the list have the same period, `join` adds the later one's total to the earlier one's. Both started as `empty`, so add anything that should count just once, such as an opening balance, afterward. Where a list is split depends on its size alone, so a total of floats is the same on every machine. `total_by_kind` and `total_report` split it in the same places, and the parts are joined in order.
 
 ```stet
 import local/dateword/totals { total_by }
@@ -141,7 +141,7 @@ FY2027-Q4 $25 so far
 | `count_report(times, kind, start, end)` | A `Report` of counts. |
 | `total_report(times, kind, start, end, empty, add, join)` | A `Report` of your own totals, which are made, and fail, as `total_by`'s do. It's in that module. |
 
-A range has its start and not its end. A report's `rows` are the periods that overlap it, earliest first, each with its `period`, its `total` and whether it `is_partial`, meaning that some of the period is outside the range. A row with no times has 0 or `empty`. A time outside the range adds to no row, and `left_out` is how many there were.
+A range has its start and not its end. A report's `rows` are the periods that overlap it, earliest first, each with its `period`, its `total` and whether it `is_partial`, meaning that some of the period is outside the range. A row with no times has 0 or `empty`. A time outside the range adds to no row and isn't passed to `add`, and `left_out` is how many there were.
 
 Choosing a kind can fail with a `KindProblem`: `:impossible_month`, `:impossible_weekday` or `:impossible_slot`. A report can fail with a `RangeProblem`, before it reads any time: `:end_before_start`, or `:too_many_rows` for more than 10,000,000. Every row has its own total, so a long report of large totals can take gigabytes (see Speed).
 
