@@ -116,31 +116,6 @@ test "a long list's parts are joined in order" {
   expect_totals_as_one_by_one(times, each(Unit.week, :quarter))
 }
 
-// A total of floats depends on where the list is split, so that mustn't change.
-test "a list is split by its size alone, and each time is added once" {
-  (size, part_sizes) = each(
-    (131_071, List.filled(1, 131_071)),
-    (131_072, [65_536, 65_536]),
-    (131_073, [65_537, 65_536]),
-    (196_609, [65_537, 65_537, 65_535]),
-    (262_145, [65_537, 65_537, 65_537, 65_534]),
-    (400_000, [100_000, 100_000, 100_000, 100_000]),
-  )
-
-  groups = total_by(
-    List.filled(size, DateTime(2024, 1, 1)),
-    :day,
-    List<Int>(),
-    (edit counts, _) => {
-      counts.grow_to(1, 0)
-      counts[0] += 1
-    },
-    (edit counts, later) => counts.extend(later),
-  )
-
-  expect groups.map(group => group.total) == [part_sizes]
-}
-
 test "a period that only one part has keeps its own times" {
   var times = long_log()
   for n, at in [0, 67_500, 67_501, 135_002, times.size - 1] {

@@ -30,6 +30,24 @@ test "a total of zero isn't none, and asking for a total to change still adds it
     == [Group { start: at("2026-12-28"), total: 0 }, Group { start: at("2027-01-04"), total: 0 }]
 }
 
+test "a period that isn't listed gives none, and not the empty total" {
+  var sales = Groups.new(:week, 100)
+  expect sales.get(at("2027-01-07")) is none
+
+  sales.total(at("2027-01-07")) += 40
+  expect sales.get(at("2027-01-07")) == 140
+  expect sales.get(at("2026-12-31")) is none
+}
+
+test "a copy of what was looked up doesn't change with the total" {
+  var names = Groups.new(:day, List<Text>())
+  names.total(at("2027-01-07")).push("Ann")
+  kept = copy names.get(at("2027-01-07"))
+  names.total(at("2027-01-07")).push("Bo")
+  expect kept is some(["Ann"])
+  expect names.get(at("2027-01-07")) is some(["Ann", "Bo"])
+}
+
 test "a fiscal quarter is found from months that had nothing added" {
   var sales = Groups.by_kind(Kind.fiscal_quarters(2), 0)
   sales.total(at("2027-01-07")) += 25

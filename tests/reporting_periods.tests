@@ -19,6 +19,17 @@ test "a Sunday ends a plain week, and begins a Sunday week" {
   expect ends(Kind.weeks(7).period(sunday)) == "2027-01-03T00:00:00 to 2027-01-09T23:59:59.999999"
 }
 
+test "periods with the same ends are only equal if their kinds are" {
+  time = DateTime(2027, 1, 7, 9, 20)
+  (slot, hour) = (Kind.slots(60).period(time), Kind.of(:hour).period(time))
+  expect slot.label() == "2027-01-07T09:00" and hour.label() == "2027-01-07T09:00"
+  expect slot != hour
+
+  quarter = Kind.fiscal_quarters(1).period(time)
+  expect quarter.label() == "FY2027-Q1" and quarter != Kind.of(:quarter).period(time)
+  expect Kind.weeks(1).period(time) == Kind.of(:week).period(time)
+}
+
 test "the first week is cut short" {
   week = Kind.weeks(7).period(DateTime(1, 1, 3))
   expect ends(week) == "0001-01-01T00:00:00 to 0001-01-06T23:59:59.999999"

@@ -50,6 +50,22 @@ test "no times still give every row" {
   expect report.left_out == 0
 }
 
+test "no times give every row the empty total" {
+  (start, end) = (DateTime(2027, 1, 7), DateTime(2027, 3, 1))
+  report = total_report(
+    [],
+    Kind.of(:month),
+    start,
+    end,
+    100,
+    (edit n, _) => { n += 1 },
+    (edit n, more) => { n += more },
+  )
+
+  expect lines(report) == ["2027-01 100 partial", "2027-02 100"]
+  expect report.left_out == 0
+}
+
 test "a start that equals the end gives no rows" {
   time = each(DateTime(2027, 1, 5, 10), DateTime(2027, 1, 5), first_time, last_time)
   expect count_report(orders, Kind.of(:day), time, time) == Report { rows: [], left_out: 6 }

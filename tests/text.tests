@@ -21,6 +21,17 @@ test "a fraction may have any number of places" {
   expect DateTime.parse("2024-02-29T13:45:59{fraction}").microsecond() == microsecond
 }
 
+test "a time is the same key of a Set, whichever form it was read from" {
+  texts = [
+    "2027-01-07",
+    "2027-01-07T00:00",
+    "2027-01-07 00:00:00.000",
+    "2027-01-07T00:00:00.000001",
+  ]
+
+  expect Set.of(texts.map(text => DateTime.parse(text))).size == 2
+}
+
 test "nothing is silently dropped" {
   expect DateTime.parse("2024-02-29T13:45:59.1234567") fails :too_precise
   time = each("13:45", "13:45:59", "13:45:59.123", "13:45:59.123456")
