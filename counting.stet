@@ -2,14 +2,6 @@
 
 part of dateword
 
-// The split doesn't depend on the machine, so that a total of floats doesn't either.
-const max_parts = 4
-const min_part_size = 1 << 16
-
-internal type PartCount = Int where 1 <= it <= max_parts
-
-internal fn part_count(size: Size) -> PartCount { (size / min_part_size).clamp(1, max_parts) }
-
 // How many of the times are in each period, earliest first. A period that has none is left out.
 pub fn count_by(times: [DateTime], unit: Unit) -> List<Group<Int>> {
   claim are_counts_of(result, times, Kind.of(unit))
@@ -71,9 +63,11 @@ fn tally_by(times: [DateTime], kind: Kind) -> List<Group<Int>>? {
 
   shift = kind.shift()
   max_slots = min(4 * times.size, max_tally_slots)
-  parts = part_count(times.size)
-  part_size = times.size / parts + 1
-  found = parallel.filled_by(parts, n => tally(times.chunk_up_to(n, part_size), shift, max_slots))
+  bounds = part_bounds(times.size)
+  found = parallel.filled_by(
+    bounds.size - 1,
+    n => tally(times[bounds[n]..bounds[n + 1]], shift, max_slots),
+  )
 
   var first: Size = 1 << 40, end = 0
   for n, part in found {
@@ -88,7 +82,7 @@ fn tally_by(times: [DateTime], kind: Kind) -> List<Group<Int>>? {
   if end - first > max_parts * max_slots { return none }
 
   prove every key: Int { total_at(found, key) == key_count(times, shift, key) } by {
-    parts_add_up(found, times, part_size, shift, key)
+    parts_add_up(found, times, bounds, shift, key)
   }
 
   prove every time in times { first <= time.word >> shift < end } by {

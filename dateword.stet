@@ -19,6 +19,7 @@ import ./carries
 import ./day_index { vacant }
 import ./iso_text
 import ./layout { Word }
+import ./parts { are_part_bounds, max_parts, part_bounds }
 import ./period_index { PeriodIndex, Shift }
 import ./shapes { Shape, byte_of, has_fault, has_pair_at, has_three_pairs, pair_at }
 import ./timestamps

@@ -31,22 +31,29 @@ spec fn inside_count(times: [DateTime], period: Period, start: DateTime, end: Da
   times.count(time => start <= time < end and period.kind.period(time) == period)
 }
 
+// Each part has a count for every row, which takes too much memory if there are millions.
+const max_rows_to_split = 1 << 20
+
 // A count for each row, and then one for the times that are left out.
 fn count_rows(times: [DateTime], span: Span) -> List<Int> {
   claim are_row_counts(result, times, span)
 
   key_rows = span.key_rows(min(times.size, max_key_rows))
 
-  // Each part has a count for every row, which takes too much memory if there are millions.
-  parts = if span.size > max_tally_slots { 1 } else { part_count(times.size) }
-  part_size = times.size / parts + 1
-  found =
-    parallel.filled_by(parts, n => count_part(times.chunk_up_to(n, part_size), span, key_rows))
+  bounds: List<Int> = if span.size > max_rows_to_split {
+    [0, times.size]
+  } else {
+    part_bounds(times.size)
+  }
+
+  found = parallel.filled_by(bounds.size - 1, n => {
+    count_part(times[bounds[n]..bounds[n + 1]], span, key_rows)
+  })
 
   prove every row in 0..=span.size {
     found.sum(counts => counts[row]) == times_in_row(times, span, row)
   } by {
-    row_counts_add_up(found, times, part_size, span, row)
+    row_counts_add_up(found, times, bounds, span, row)
   }
 
   List.filled_by(span.size + 1, row => found.sum(counts => counts[row]))

@@ -11,10 +11,10 @@ must terminate
 
 import parallel
 import ./dateword {
-  DateTime, Group, Groups, Kind, PartCount, RangeProblem, Report, Row, Span, Unit,
-  a_time_in_range_has_a_row, are_in_order, are_rows_of, block_size, can_report, outside_count,
-  part_count, period_of,
+  DateTime, Group, Groups, Kind, RangeProblem, Report, Row, Span, Unit, a_time_in_range_has_a_row,
+  are_in_order, are_rows_of, block_size, can_report, outside_count, period_of,
 }
+import ./parts { are_part_bounds, part_bounds }
 
 // A total of your own for each period, earliest first. `add` adds the item at a position in `times`
 // to its period's total. The list may be split, and where two parts have the same period, `join`
@@ -36,10 +36,11 @@ pub fn total_by<Total: Owned + Copy, E>(
 
   // This doesn't call `total_by_kind`, since a proof loses what a parallel loop does with an `add`
   // that has been passed on.
-  (kind, count) = (Kind.of(unit), part_count(times.size))
-  bounds = part_bounds(times.size, count)
-  parts =
-    parallel.filled_by(count, n => total_part(times, bounds[n], bounds[n + 1], kind, empty, add))
+  (kind, bounds) = (Kind.of(unit), part_bounds(times.size))
+  parts = parallel.filled_by(bounds.size - 1, n => {
+    total_part(times, bounds[n], bounds[n + 1], kind, empty, add)
+  })
+
   join_parts(parts, join, kind, proof_only(times), proof_only(bounds))
 }
 
@@ -55,10 +56,11 @@ pub fn total_by_kind<Total: Owned + Copy, E>(
     are_in_order(result) and are_periods_of(result.map(group => group.start), times, kind)
   }
 
-  count = part_count(times.size)
-  bounds = part_bounds(times.size, count)
-  parts =
-    parallel.filled_by(count, n => total_part(times, bounds[n], bounds[n + 1], kind, empty, add))
+  bounds = part_bounds(times.size)
+  parts = parallel.filled_by(bounds.size - 1, n => {
+    total_part(times, bounds[n], bounds[n + 1], kind, empty, add)
+  })
+
   join_parts(parts, join, kind, proof_only(times), proof_only(bounds))
 }
 
@@ -81,10 +83,10 @@ pub fn total_report<Total: Owned + Copy, E>(
   }
 
   span = Span(kind, start, end)
-  count = part_count(times.size)
-  bounds = part_bounds(times.size, count)
-  var parts =
-    parallel.filled_by(count, n => total_inside(times, bounds[n], bounds[n + 1], span, empty, add))
+  bounds = part_bounds(times.size)
+  var parts = parallel.filled_by(bounds.size - 1, n => {
+    total_inside(times, bounds[n], bounds[n + 1], span, empty, add)
+  })
 
   prove every n, part in parts {
     is_part_of(part.0, part.1, times[bounds[n]..bounds[n + 1]], span)
@@ -111,13 +113,6 @@ pub fn total_report<Total: Owned + Copy, E>(
   })
 
   Report { rows, left_out }
-}
-
-// These are the parts that `parallel.fold` would make, but a proof can't follow a fold.
-inline fn part_bounds(size: Size, count: PartCount) -> List<Int> {
-  claim are_bounds(result, count, size)
-
-  List.filled_by(count + 1, n => min(n * size.ceil_div(count), size))
 }
 
 inline fn total_part<Total: Owned + Copy, E>(
@@ -179,7 +174,7 @@ inline fn join_parts<Total: Owned + Copy>(
   bounds: ProofOnly<List<Int>>,
 ) -> List<Group<Total>> {
   require parts.size > 0
-  proved require are_bounds(bounds, parts.size, times.size)
+  proved require are_part_bounds(bounds, times.size), bounds.size == parts.size + 1
   proved require every n, part in parts {
     part.kind == kind and are_periods_of(part.starts, times[bounds[n]..bounds[n + 1]], kind)
   }
@@ -233,14 +228,6 @@ inline fn join_part<Total: Owned + Copy>(
       join(edit all.total(start), part.totals[at])
     }
   }
-}
-
-spec fn are_bounds(bounds: [Int], count: Int, size: Int) -> Bool {
-  count >= 0
-    and bounds.size == count + 1
-    and bounds[0] == 0
-    and bounds[count] == size
-    and every n in 0..count { 0 <= bounds[n] <= bounds[n + 1] <= size }
 }
 
 // Whether these are the starts of all the times' periods, and of no others.

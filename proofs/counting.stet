@@ -60,12 +60,6 @@ proof fn rows_are_four_runs(times: [DateTime], shift: Shift, key: Int, rows: Int
   }
 }
 
-spec fn part_of(times: [DateTime], n: Int, size: Int) -> [DateTime] {
-  require n >= 0, size >= 0
-
-  times[min(n * size, times.size)..min(n * size + size, times.size)]
-}
-
 spec fn total_at(tallies: [Window?], key: Int) -> Int {
   tallies.sum(found => if found is some(tally) and tally.covers(key) {
     tally.value(key)
@@ -74,22 +68,28 @@ spec fn total_at(tallies: [Window?], key: Int) -> Int {
   })
 }
 
-proof fn parts_add_up(tallies: [Window?], times: [DateTime], size: Int, shift: Shift, key: Int) {
-  require size >= 0, Int.min_value() <= key <= Int.max_value()
+proof fn parts_add_up(
+  tallies: [Window?],
+  times: [DateTime],
+  bounds: [Int],
+  shift: Shift,
+  key: Int,
+) {
+  require are_part_bounds(bounds, times.size), tallies.size < bounds.size
+  require Int.min_value() <= key <= Int.max_value()
   require every n, part in tallies {
-    part is some(tally) and is_tally_of(tally, part_of(times, n, size), shift)
+    part is some(tally) and is_tally_of(tally, times[bounds[n]..bounds[n + 1]], shift)
   }
 
   decreases tallies.size
 
-  claim total_at(tallies, key)
-    == key_count(times[..min(tallies.size * size, times.size)], shift, key)
+  claim total_at(tallies, key) == key_count(times[..bounds[tallies.size]], shift, key)
 
   if tallies.size > 0 {
     spec n = tallies.size - 1
-    parts_add_up(tallies[..n], times, size, shift, key)
+    parts_add_up(tallies[..n], times, bounds, shift, key)
     prove total_at(tallies, key)
-      == total_at(tallies[..n], key) + key_count(part_of(times, n, size), shift, key)
+      == total_at(tallies[..n], key) + key_count(times[bounds[n]..bounds[n + 1]], shift, key)
   }
 }
 

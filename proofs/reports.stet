@@ -62,19 +62,28 @@ proof fn a_key_begins_with_a_time(time: DateTime, shift: Shift) {
   prove layout.has_valid_day(word) and layout.has_valid_time(word)
 }
 
-proof fn row_counts_add_up(parts: [List<Int>], times: [DateTime], size: Int, span: Span, row: Int) {
-  require size >= 0, 0 <= row <= span.size
-  require every n, counts in parts { are_row_counts(counts, part_of(times, n, size), span) }
+proof fn row_counts_add_up(
+  parts: [List<Int>],
+  times: [DateTime],
+  bounds: [Int],
+  span: Span,
+  row: Int,
+) {
+  require are_part_bounds(bounds, times.size), parts.size < bounds.size, 0 <= row <= span.size
+  require every n, counts in parts {
+    are_row_counts(counts, times[bounds[n]..bounds[n + 1]], span)
+  }
+
   decreases parts.size
 
-  claim parts.sum(counts => counts[row])
-    == times_in_row(times[..min(parts.size * size, times.size)], span, row)
+  claim parts.sum(counts => counts[row]) == times_in_row(times[..bounds[parts.size]], span, row)
 
   if parts.size > 0 {
     spec n = parts.size - 1
-    row_counts_add_up(parts[..n], times, size, span, row)
+    row_counts_add_up(parts[..n], times, bounds, span, row)
     prove parts.sum(counts => counts[row])
-      == parts[..n].sum(counts => counts[row]) + times_in_row(part_of(times, n, size), span, row)
+      == parts[..n].sum(counts => counts[row])
+        + times_in_row(times[bounds[n]..bounds[n + 1]], span, row)
   }
 }
 
