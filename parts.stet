@@ -5,8 +5,9 @@ pub const max_parts = 4
 const min_part_size = 1 << 16
 
 // Where each part begins, and then where the last one ends. These are the parts that
-// `parallel.fold` would make, but a proof can't follow a fold.
-pub fn part_bounds(size: Size) -> List<Int> {
+// `parallel.fold` would make, but a proof can't follow a fold. It has to be inline, or `stet add`
+// can't prove the guards of totals.stet, which slow/as_a_dependency.sh would show.
+pub inline fn part_bounds(size: Size) -> List<Int> {
   claim are_part_bounds(result, size), result.size <= max_parts + 1
 
   count = (size / min_part_size).clamp(1, max_parts)

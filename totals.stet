@@ -9,6 +9,8 @@ pub module
 must only panic explicitly
 must terminate
 
+part proofs/totals
+
 import parallel
 import ./dateword {
   DateTime, Group, Groups, Kind, RangeProblem, Report, Row, Span, Unit, a_time_in_range_has_a_row,
@@ -34,14 +36,7 @@ pub fn total_by<Total: Owned + Copy, E>(
     are_in_order(result) and are_periods_of(result.map(group => group.start), times, Kind.of(unit))
   }
 
-  // This doesn't call `total_by_kind`, since a proof loses what a parallel loop does with an `add`
-  // that has been passed on.
-  (kind, bounds) = (Kind.of(unit), part_bounds(times.size))
-  parts = parallel.filled_by(bounds.size - 1, n => {
-    total_part(times, bounds[n], bounds[n + 1], kind, empty, add)
-  })
-
-  join_parts(parts, join, kind, proof_only(times), proof_only(bounds))
+  total_by_kind(times, Kind.of(unit), empty, add, join)
 }
 
 // The same, for any kind of period.
@@ -56,12 +51,19 @@ pub fn total_by_kind<Total: Owned + Copy, E>(
     are_in_order(result) and are_periods_of(result.map(group => group.start), times, kind)
   }
 
-  bounds = part_bounds(times.size)
-  parts = parallel.filled_by(bounds.size - 1, n => {
-    total_part(times, bounds[n], bounds[n + 1], kind, empty, add)
-  })
+  parts = map_parts(times.size, (from, to) => total_part(times, from, to, kind, empty, add))
 
-  join_parts(parts, join, kind, proof_only(times), proof_only(bounds))
+  spec (bounds, found) = (part_bounds(times.size), parts)
+  prove every n, part in parts {
+    part.groups.kind == kind
+      and are_periods_of(part.groups.starts, times[bounds[n]..bounds[n + 1]], kind)
+  }
+
+  all = join_parts(parts, join)
+  proof parts_have_every_period(found, all.starts, times, bounds, kind)
+  groups = all.in_order()
+  proof ordering_keeps_the_periods(groups, all.starts, times, kind)
+  groups
 }
 
 // A total of your own for each period from `start` up to but not including `end`. It's `empty` for
@@ -83,36 +85,34 @@ pub fn total_report<Total: Owned + Copy, E>(
   }
 
   span = Span(kind, start, end)
-  bounds = part_bounds(times.size)
-  var parts = parallel.filled_by(bounds.size - 1, n => {
-    total_inside(times, bounds[n], bounds[n + 1], span, empty, add)
-  })
+  parts = map_parts(times.size, (from, to) => total_inside(times, from, to, span, empty, add))
 
-  prove every n, part in parts {
-    is_part_of(part.0, part.1, times[bounds[n]..bounds[n + 1]], span)
+  spec bounds = part_bounds(times.size)
+  prove every n, part in parts { is_report_part(part, times[bounds[n]..bounds[n + 1]], span) }
+
+  // It's a loop since the prover can't rule out an overflow in a `sum` here.
+  var left_out = 0
+  for n, part in parts {
+    invariant left_out <= n * (1 << 56)
+    invariant left_out == outside_count(times[..bounds[n]], start, end)
+
+    left_out += part.left_out
   }
 
-  var (all, first_outside) = parts.remove(0)
-  var left_out: Int = first_outside
-  for n, (part, outside) in parts {
-    invariant left_out <= (n + 1) * (1 << 56)
-    invariant is_part_of(all, left_out, times[..bounds[n + 1]], span)
+  Report { rows: rows_of(join_parts(parts, join), span, empty), left_out }
+}
 
-    prove is_part_of(part, outside, times[bounds[n + 1]..bounds[n + 2]], span)
-    spec before = all.starts
-    join_part(edit all, part, join)
-    prove every first in all.starts { before.has(first) or part.starts.has(first) }
-    prove every first in all.starts { span.has_row_for(first) }
-    left_out += outside
-  }
+// The totals of one part of the list, and how many of its times were outside a report's range.
+data Part<Total: Owned + Copy> { groups: Groups<Total>, left_out: Size = 0 }
 
-  positions = span.positions_in(all.starts)
-  rows = List.filled_by(positions.size, at => {
-    (period, is_partial) = span.heading(at)
-    Row { period, is_partial, total: all.totals.get(positions[at]) else empty }
-  })
-
-  Report { rows, left_out }
+// Does `work` for all of a list's parts at once, given where each begins and ends. It can't be in
+// parts.stet, since dateword's `must not panic` covers that, and so would cover a caller's `add`.
+inline fn map_parts<Total: Owned + Copy, E>(
+  size: Size,
+  work: pure fn(Int, Int) -> Part<Total> fails E,
+) -> List<Part<Total>> fails E {
+  bounds = part_bounds(size)
+  parallel.filled_by(bounds.size - 1, n => work(bounds[n], bounds[n + 1]))
 }
 
 inline fn total_part<Total: Owned + Copy, E>(
@@ -122,20 +122,20 @@ inline fn total_part<Total: Owned + Copy, E>(
   kind: Kind,
   empty: Total,
   add: pure fn(edit Total, Size) fails E,
-) -> Groups<Total> fails E {
+) -> Part<Total> fails E {
   require 0 <= from <= to <= times.size
 
   claim if succeeds {
-    result.kind == kind and are_periods_of(result.starts, times[from..to], kind)
+    result.groups.kind == kind and are_periods_of(result.groups.starts, times[from..to], kind)
   }
 
-  var part = Groups.by_kind(kind, empty)
-  for at in from..to { add(edit part.total(times[at]), at) }
+  var groups = Groups.by_kind(kind, empty)
+  for at in from..to { add(edit groups.total(times[at]), at) }
 
-  part
+  Part { groups }
 }
 
-// Returns the totals of the part's times that are in the range, and how many others it has.
+// The same, for just the times that are in a report's range.
 inline fn total_inside<Total: Owned + Copy, E>(
   times: [DateTime],
   from: Int,
@@ -143,12 +143,12 @@ inline fn total_inside<Total: Owned + Copy, E>(
   span: Span,
   empty: Total,
   add: pure fn(edit Total, Size) fails E,
-) -> (Groups<Total>, Size) fails E {
+) -> Part<Total> fails E {
   require 0 <= from <= to <= times.size
 
-  claim if succeeds { is_part_of(result.0, result.1, times[from..to], span) }
+  claim if succeeds { is_report_part(result, times[from..to], span) }
 
-  var part = Groups.by_kind(span.kind, empty), left_out = 0, inside = [u8(0); block_size]
+  var groups = Groups.by_kind(span.kind, empty), left_out = 0, inside = [u8(0); block_size]
   for first in from..to by block_size {
     // The blocks so far have had their outside times counted.
     invariant left_out == outside_count(times[from..min(first, to)], span.start, span.end)
@@ -157,49 +157,35 @@ inline fn total_inside<Total: Owned + Copy, E>(
     count = span.find_inside(block, edit inside)
     for at in inside[..count] {
       proof a_time_in_range_has_a_row(span, block[at])
-      add(edit part.total(block[at]), first + at)
+      add(edit groups.total(block[at]), first + at)
     }
 
     left_out += block.size - count
   }
 
-  (part, left_out)
+  Part { groups, left_out }
 }
 
+// Joins each part's totals to those of the parts before it.
 inline fn join_parts<Total: Owned + Copy>(
-  take parts: List<Groups<Total>>,
+  take parts: List<Part<Total>>,
   join: pure fn(edit Total, Total),
-  kind: Kind,
-  times: ProofOnly<[DateTime]>,
-  bounds: ProofOnly<List<Int>>,
-) -> List<Group<Total>> {
+) -> Groups<Total> {
   require parts.size > 0
-  proved require are_part_bounds(bounds, times.size), bounds.size == parts.size + 1
-  proved require every n, part in parts {
-    part.kind == kind and are_periods_of(part.starts, times[bounds[n]..bounds[n + 1]], kind)
-  }
+  proved require every part in parts { part.groups.kind == parts[0].groups.kind }
 
-  claim are_in_order(result), are_periods_of(result.map(group => group.start), times, kind)
+  claim has_periods_of_parts(result.starts, parts)
 
+  spec before = parts
   var rest = parts
-  var all = rest.remove(0)
+  var all = rest.remove(0).groups
   for n, part in rest {
-    invariant all.kind == kind, are_periods_of(all.starts, times[..bounds[n + 1]], kind)
+    invariant all.kind == before[0].groups.kind, has_periods_of_parts(all.starts, before[..n + 1])
 
-    prove part.kind == kind
-      and are_periods_of(part.starts, times[bounds[n + 1]..bounds[n + 2]], kind)
-    join_part(edit all, part, join)
+    join_part(edit all, part.groups, join)
   }
 
-  groups = all.in_order()
-  spec starts = groups.map(group => group.start)
-
-  // Putting them in order keeps the same periods.
-  prove are_periods_of(all.starts, times, kind)
-  prove every at, group in groups { starts[at] == group.start }  // Each group has its start.
-  prove every start in all.starts { starts.has(start) }          // None is lost,
-  prove every start in starts { all.starts.has(start) }          // and none is added.
-  groups
+  all
 }
 
 inline fn join_part<Total: Owned + Copy>(
@@ -230,6 +216,23 @@ inline fn join_part<Total: Owned + Copy>(
   }
 }
 
+// A row for each period of the range, with its total or a copy of `empty`.
+inline fn rows_of<Total: Owned + Copy>(
+  groups: Groups<Total>,
+  span: Span,
+  empty: Total,
+) -> List<Row<Total>> {
+  proved require every start in groups.starts { span.has_row_for(start) }
+
+  claim are_rows_of(result, span.kind, span.start, span.end)
+
+  positions = span.positions_in(groups.starts)
+  List.filled_by(positions.size, at => {
+    (period, is_partial) = span.heading(at)
+    Row { period, is_partial, total: groups.totals.get(positions[at]) else empty }
+  })
+}
+
 // Whether these are the starts of all the times' periods, and of no others.
 spec fn are_periods_of(starts: [DateTime], times: [DateTime], kind: Kind) -> Bool {
   (every time in times { starts.has(period_of(time, kind)) }) and every start in starts {
@@ -237,14 +240,26 @@ spec fn are_periods_of(starts: [DateTime], times: [DateTime], kind: Kind) -> Boo
   }
 }
 
-// Whether each total has a row, and the count is of the times that are outside the range.
-spec fn is_part_of<Total: Owned + Copy>(
-  part: Groups<Total>,
-  outside: Int,
+// Whether these are the starts of all the parts' periods, and of no others.
+spec fn has_periods_of_parts<Total: Owned + Copy>(
+  starts: [DateTime],
+  parts: [Part<Total>],
+) -> Bool {
+  (every part in parts {
+    every start in part.groups.starts { starts.has(start) }
+  })
+    and every start in starts {
+      any part in parts { part.groups.starts.has(start) }
+    }
+}
+
+// Whether each total has a row, and `left_out` counts the times that are outside the range.
+spec fn is_report_part<Total: Owned + Copy>(
+  part: Part<Total>,
   times: [DateTime],
   span: Span,
 ) -> Bool {
-  part.kind == span.kind
-    and outside == outside_count(times, span.start, span.end)
-    and every start in part.starts { span.has_row_for(start) }
+  part.groups.kind == span.kind
+    and part.left_out == outside_count(times, span.start, span.end)
+    and every start in part.groups.starts { span.has_row_for(start) }
 }
