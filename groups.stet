@@ -39,7 +39,7 @@ pub fn Groups.by_kind(kind: Kind, take empty: Total) -> Groups<Total> {
 // The total for the period that `time` is in, to change in place. A new period is added, even if
 // its total is only read. `get` doesn't add one.
 pub fn Groups.total(edit self, time: DateTime) -> edit Total {
-  position = @position(time)
+  position = @position_or_add(time)
   @totals[position]
 }
 
@@ -55,7 +55,17 @@ pub fn Groups.get(self, time: DateTime) -> read Total? {
   proof a_start_is_its_own_period(time, @kind)
 
   // The index has every period's start, but may not have the period's other days or months.
-  @totals.get(@index.get(@kind.truncate(time).word))
+  @totals.get(try @index.get(@kind.truncate(time).word))
+}
+
+// Whether the period with this start has a total. `get` would work the start out again, which slows
+// the joining of many weeks or slots.
+internal inline fn Groups.has_start(self, start: DateTime) -> Bool {
+  proved require period_of(start, @kind) == start
+
+  claim result == @starts.has(start)
+
+  @index.get(start.word) is not none
 }
 
 // The periods that have been seen, earliest first.
@@ -74,34 +84,33 @@ pub fn Groups.in_order(self) -> List<Group<Total>> {
   groups
 }
 
-inline fn Groups.position(edit self, time: DateTime) -> Size {
+// Where the total of a time's period is, after adding an empty one if that period is new.
+inline fn Groups.position_or_add(edit self, time: DateTime) -> Size {
   claim result < @totals.size, @starts[result] == period_of(time, @kind)
   claim @has_only_added(old self, time)
 
-  // Nothing before `look_up` allocates. Other kinds of period than these may need it again.
+  // Nothing before `add_to_index` allocates. Other kinds of period than these may need it again.
   claim if @kind.rule is :plain(:year | :quarter | :month | :day)
       and (old @starts).has(period_of(time, @kind)) {
-    look_up never called
+    add_to_index never called
   }
 
   proof a_start_is_its_own_period(time, @kind)
   proof period_index.a_key_has_one_position(@index, time.word, period_of(time, @kind).word)
-  near = @index.in_window(time.word)
-  if 0 <= near < @totals.size { return near }
-  far = @index.in_pages(time.word)
-  if far < @totals.size { return far }
-  known = look_up(edit @index, time, @kind, @totals.size, proof_only(@starts))
+  if @index.get_quickly(time.word, @totals.size) is some(seen) { return seen }
+  known = add_to_index(edit @index, time, @kind, @totals.size, proof_only(@starts))
   if known < @totals.size { return known }
 
-  // Adding here, and not in `look_up`, makes the index in `total` plainly safe for any type of
+  // Adding here, and not in `add_to_index`, makes the index in `total` plainly safe for any type of
   // total.
   @starts.push(@kind.truncate(time))
   @totals.push(@empty)
   @totals.size - 1
 }
 
-// The position of a time's period, which becomes `new` if it has none.
-fn look_up(
+// Makes the index lead from a time to its period, and returns that period's position, which is
+// `new` if it had none.
+fn add_to_index(
   edit index: PeriodIndex,
   time: DateTime,
   kind: Kind,

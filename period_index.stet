@@ -10,6 +10,10 @@ import ./window { Key, Window }
 // How many low bits of a word are ignored.
 pub type Shift = Int where layout.second_shift <= it <= layout.year_shift
 
+// What an unused slot of the window holds. A slot is too narrow for `vacant`, which the pages use,
+// so that more fit in the processor's cache. Callers see neither, and get none.
+const unused = -1
+
 pub type PeriodIndex {
   pub readonly shift: Shift,
   near: Window,
@@ -18,7 +22,7 @@ pub type PeriodIndex {
   far_days: DayIndex,
   far_times: Map<Key, Size> = Map(),
 }
-  claim @near.blank == -1, @far_days.shift == max(@shift, layout.day_shift)
+  claim @near.blank == unused, @far_days.shift == max(@shift, layout.day_shift)
   claim if @near_count == 0 {
     every key: Int { @near.value(key) < 0 }
   } else {
@@ -51,35 +55,39 @@ spec fn PeriodIndex.find_far(self, word: Word) -> Int {
 pub fn PeriodIndex.new(shift: Shift) -> PeriodIndex {
   claim result.shift == shift, every word: Word { result.find(word) == vacant }
 
-  PeriodIndex { shift, near: Window(-1), far_days: DayIndex(max(shift, layout.day_shift)) }
+  PeriodIndex { shift, near: Window(unused), far_days: DayIndex(max(shift, layout.day_shift)) }
 }
 
-// The position for a word if it's in the window, and otherwise -1.
-pub inline fn PeriodIndex.in_window(self, word: Word) -> Int {
-  claim result < 0 or result == @find(word), result < vacant
-  claim never allocates
+// The position for a word, if it has one.
+pub fn PeriodIndex.get(self, word: Word) -> Size? {
+  claim (result else vacant) == @find(word)
 
-  @near.slot(word >> @shift) else -1
+  if @get_quickly(word) is some(position) { return position }
+  if @shift >= layout.day_shift { return none }
+  @far_times.get(word >> @shift)
 }
 
-// The position for a word if it's in a year's page, and otherwise `vacant`.
-pub inline fn PeriodIndex.in_pages(self, word: Word) -> Size {
-  claim if @in_window(word) < 0 and (result != vacant or @shift >= layout.day_shift) {
-    result == @find(word)
+// The same, but it only tries the window and then the pages, and not the Map. That keeps it small
+// enough to go in a caller's loop.
+//
+// `end` is past every position. If it's the size of the caller's list, one comparison finds both
+// that a slot is in use, since `unused` wraps, and that the list has its position. Testing those
+// apart adds a tenth to the instructions of `Groups.total`.
+pub inline fn PeriodIndex.get_quickly(self, word: Word, end: Size = vacant) -> Size? {
+  proved require @find(word) < end or @find(word) == vacant
+
+  claim if result is some(position) {
+    position == @find(word) and position < end
+  } else {
+    @near.value(word >> @shift) < 0 and @far_days.get(word) == vacant
   }
 
   claim never allocates
 
-  @far_days.get(word)
-}
-
-// The position for a word, or `vacant` if it has none.
-pub fn PeriodIndex.get(self, word: Word) -> Size {
-  claim result == @find(word)
-
-  if Size.of(@in_window(word)) is some(near) { return near }
-  if @shift >= layout.day_shift { return @in_pages(word) }
-  @far_times.get(word >> @shift) else vacant
+  near = @near.slot(word >> @shift) else unused
+  if u64.wrap(near) < u64(end) { return near }
+  far = @far_days.get(word)
+  if far < end { far } else { none }
 }
 
 // The position for a word, which becomes `new` if it has none.
@@ -99,15 +107,14 @@ pub fn PeriodIndex.get_or_put(edit self, word: Word, new: Size) -> Size {
     a_key_has_one_position(self, other, word)
   }
 
-  if @in_window(word) >= 0 { return @in_window(word) }
-  if @in_pages(word) != vacant { return @in_pages(word) }
+  if @get_quickly(word) is some(position) { return position }
 
   key = word >> @shift
   @near.try_to_cover(key, @max_slots())
   if @near.slots.size == 1 and key != @near.first and not @far_times.has(key) {
     // The first time may be the stray one, so the window doesn't stay on it.
     if Size.of(@near.slots[0]) is some(first) { _ = @get_or_put_far(@first_word, first) }
-    @near = Window(-1)
+    @near = Window(unused)
     @near_count = 0
     @near.try_to_cover(key, 1)
   }
@@ -118,7 +125,7 @@ pub fn PeriodIndex.get_or_put(edit self, word: Word, new: Size) -> Size {
   if edit @near.slot(key) is some(slot) and new <= i32.max_value() {
     // The window may have widened over something in the Map.
     position = @far_times.get(key) else new
-    slot = i32.of(position) else -1
+    slot = i32.of(position) else unused
     if @near_count == 0 { @first_word = word }
     @near_count = @near_count.plus_capped(1)
     return position

@@ -205,13 +205,10 @@ inline fn join_part<Total: Owned + Copy>(
       all.starts.has(other) == ((old all.starts).has(other) or part.starts[..at].has(other))
     }
 
-    // Asking for a total adds its period. If that's new, there's no earlier total to join to.
-    known = all.starts.size
-    _ = all.total(start)
-    if all.starts.size > known {
-      all.total(start) = part.totals[at]
-    } else {
+    if all.has_start(start) {
       join(edit all.total(start), part.totals[at])
+    } else {
+      all.total(start) = part.totals[at]
     }
   }
 }
