@@ -6,7 +6,7 @@ pub module
 must not panic
 must terminate
 
-part counting, differences, durations, groups, kinds, months, parsing, periods, printing
+part counting, differences, durations, groups, kinds, months, parsing, units, printing
 part labels, report_counts, reporting_periods, reports, sorting
 part proofs/counting, proofs/groups, proofs/kinds, proofs/parsing, proofs/printing
 part proofs/reports, proofs/sorting
@@ -22,7 +22,7 @@ import ./layout { Word }
 import ./parts { are_part_bounds, max_parts, part_bounds }
 import ./period_index { PeriodIndex, Shift }
 import ./shapes { Shape, byte_of, has_fault, has_pair_at, has_three_pairs, pair_at }
-import ./timestamps
+import ./quick_parsing
 import ./window { Key, Window }
 
 // A time from 0001-01-01T00:00:00 to 9999-12-31T23:59:59.999999. It takes eight bytes, and can be

@@ -19,7 +19,7 @@ pub inline fn DateTime.parse(text: [u8]) -> DateTime fails Problem {
   claim if succeeds { fields(result) == iso_text.numbers_in(text) }
   claim never allocates
 
-  word = timestamps.read(text)
+  word = quick_parsing.read(text)
   if layout.has_valid_year(word) { DateTime { word } } else { parse_any(text) }
 }
 

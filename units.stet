@@ -1,8 +1,9 @@
-// Which period a time belongs to.
+// The plain units, from a year to a second, and truncating a time to one.
 
 part of dateword
 
-// A plain kind of period. Weeks start on Monday, and quarters in January, April, July and October.
+// A plain length of period. Weeks start on Monday, and quarters in January, April, July and
+// October.
 pub type Unit = year | quarter | month | week | day | hour | minute | second
 
 // How many low bits of the word have no say in which period a time is in.

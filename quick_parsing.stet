@@ -1,10 +1,11 @@
 // Reads the usual timestamp, `2024-02-28T13:45:59` with up to six decimal places, straight into a
 // word. No branch depends on the number of places, which a processor can't predict in a mixed log.
+// parsing.stet tries this first, and reads every other form itself.
 //
 // The multiplications here add shifted copies of several numbers at once. Each is meant to wrap,
 // since the copies that go past the top aren't wanted.
 
-part proofs/timestamps
+part proofs/quick_parsing
 
 import ./calendar { days_in_month }
 import ./iso_text

@@ -1,6 +1,6 @@
 // Why each part of the fast path gives the numbers that are in the text.
 
-part of timestamps
+part of quick_parsing
 
 spec fn fields_of(word: layout.Word) -> (Int, Int, Int, Int, Int, Int, Int) {
   (
