@@ -6,8 +6,8 @@ pub module
 must not panic
 must terminate
 
-part counting, differences, durations, groups, kinds, months, parsing, units, printing
-part labels, report_counts, reporting_periods, reports, sorting
+part counting, differences, durations, groups, kinds, labels, months, parsing, periods, printing
+part report_counts, reports, sorting, units
 part proofs/counting, proofs/groups, proofs/kinds, proofs/parsing, proofs/printing
 part proofs/reports, proofs/sorting
 
