@@ -17,7 +17,7 @@ pub fn count_by_kind(times: [DateTime], kind: Kind) -> List<Group<Int>> {
 
   var counts = Groups.by_kind(kind, 0)
   for at, time in times {
-    invariant every earlier in times[..at] { counts.starts.has(period_of(earlier, kind)) }
+    invariant every earlier in times[..at] { counts.starts.has(period_start(earlier, kind)) }
     invariant every n, start in counts.starts {
       0 < counts.totals[n] == period_count(times[..at], kind, start)
     }
@@ -33,13 +33,13 @@ pub fn count_by_kind(times: [DateTime], kind: Kind) -> List<Group<Int>> {
 spec fn are_counts_of(groups: [Group<Int>], times: [DateTime], kind: Kind) -> Bool {
   are_in_order(groups)
     and (every time in times {
-      any group in groups { group.start == period_of(time, kind) }
+      any group in groups { group.start == period_start(time, kind) }
     })
     and every group in groups { 0 < group.total == period_count(times, kind, group.start) }
 }
 
 spec fn period_count(times: [DateTime], kind: Kind, start: DateTime) -> Int {
-  times.count(time => period_of(time, kind) == start)
+  times.count(time => period_start(time, kind) == start)
 }
 
 pub proof fn no_time_is_lost_or_counted_twice(times: [DateTime], kind: Kind) {

@@ -21,8 +21,8 @@ import ./iso_text
 import ./layout { Word }
 import ./parts { are_part_bounds, max_parts, part_bounds }
 import ./period_index { PeriodIndex, Shift }
-import ./shapes { Shape, byte_of, has_fault, has_pair_at, has_three_pairs, pair_at }
 import ./quick_parsing
+import ./shapes { Shape, byte_of, has_fault, has_pair_at, has_three_pairs, pair_at }
 import ./window { Key, Window }
 
 // A time from 0001-01-01T00:00:00 to 9999-12-31T23:59:59.999999. It takes eight bytes, and can be

@@ -19,13 +19,14 @@ pub inline fn DateTime.since(self, start: DateTime) -> Duration {
 // How many periods later this time's is than `start`'s. So from 23:59 to 00:01 is one day. It
 // numbers periods without gaps, which suits an index into an array of totals.
 pub inline fn DateTime.periods_since(self, start: DateTime, unit: Unit) -> Int {
-  claim result == periods_passed(self, unit) - periods_passed(start, unit)
+  claim result == units_before(self, unit) - units_before(start, unit)
   claim never allocates
 
-  @period_number(unit) - start.period_number(unit)
+  @unit_number(unit) - start.unit_number(unit)
 }
 
-inline fn DateTime.period_number(self, unit: Unit) -> Size {
+// Goes up by one at the start of each unit. It needn't begin at 0, so only a difference is of use.
+inline fn DateTime.unit_number(self, unit: Unit) -> Size {
   match unit {
     :year => @year()
     :quarter => @word >> layout.quarter_shift
@@ -81,8 +82,9 @@ inline fn pack_micros(micros: Int) -> Word {
 // The microseconds since 0001-01-01T00:00:00, for claims.
 spec fn elapsed(t: DateTime) -> Int { days(t) * 86_400_000_000 + since_midnight(t) }
 
-// The whole periods since 0001-01-01T00:00:00, which starts one of every kind.
-spec fn periods_passed(t: DateTime, unit: Unit) -> Int {
+// How many whole years, days or other units have passed since 0001-01-01T00:00:00, which starts one
+// of each.
+spec fn units_before(t: DateTime, unit: Unit) -> Int {
   months = (t.year() - 1) * 12 + t.month() - 1
   match unit {
     :year => months / 12

@@ -45,9 +45,11 @@ pub fn Groups.total(edit self, time: DateTime) -> edit Total {
 
 // The total for the period that `time` is in, or none if `in_order` doesn't list that period.
 pub fn Groups.get(self, time: DateTime) -> read Total? {
-  claim (result is none) == not @starts.has(period_of(time, @kind))
+  claim (result is none) == not @starts.has(period_start(time, @kind))
   claim every at, start in @starts {
-    if start == period_of(time, @kind) { result is some(total) and identical(total, @totals[at]) }
+    if start == period_start(time, @kind) {
+      result is some(total) and identical(total, @totals[at])
+    }
   }
 
   claim never allocates
@@ -61,7 +63,7 @@ pub fn Groups.get(self, time: DateTime) -> read Total? {
 // Whether the period with this start has a total. `get` would work the start out again, which slows
 // the joining of many weeks or slots.
 internal inline fn Groups.has_start(self, start: DateTime) -> Bool {
-  proved require period_of(start, @kind) == start
+  proved require period_start(start, @kind) == start
 
   claim result == @starts.has(start)
 
@@ -86,17 +88,17 @@ pub fn Groups.in_order(self) -> List<Group<Total>> {
 
 // Where the total of a time's period is, after adding an empty one if that period is new.
 inline fn Groups.position_or_add(edit self, time: DateTime) -> Size {
-  claim result < @totals.size, @starts[result] == period_of(time, @kind)
+  claim result < @totals.size, @starts[result] == period_start(time, @kind)
   claim @has_only_added(old self, time)
 
   // Nothing before `add_to_index` allocates. Other kinds of period than these may need it again.
   claim if @kind.rule is :plain(:year | :quarter | :month | :day)
-      and (old @starts).has(period_of(time, @kind)) {
+      and (old @starts).has(period_start(time, @kind)) {
     add_to_index never called
   }
 
   proof a_start_is_its_own_period(time, @kind)
-  proof period_index.a_key_has_one_position(@index, time.word, period_of(time, @kind).word)
+  proof period_index.a_key_has_one_position(@index, time.word, period_start(time, @kind).word)
   if @index.get_quickly(time.word, @totals.size) is some(seen) { return seen }
   known = add_to_index(edit @index, time, @kind, @totals.size, proof_only(@starts))
   if known < @totals.size { return known }
@@ -119,7 +121,7 @@ fn add_to_index(
 ) -> Size {
   proved require is_index_of(index, starts, kind), new == starts.size, new != vacant
 
-  spec start = period_of(time, kind)
+  spec start = period_start(time, kind)
 
   claim if result < new { starts[result] == start and is_index_of(index, starts, kind) }
   claim if result >= new {
@@ -128,13 +130,13 @@ fn add_to_index(
 
   proof a_start_is_its_own_period(time, kind)
   prove every other: DateTime {
-    if other.word >> index.shift == time.word >> index.shift { period_of(other, kind) == start }
+    if other.word >> index.shift == time.word >> index.shift { period_start(other, kind) == start }
   } by {
     a_key_has_one_period(other, time, kind)
   }
 
   prove every other: DateTime {
-    if other.word >> index.shift == start.word >> index.shift { period_of(other, kind) == start }
+    if other.word >> index.shift == start.word >> index.shift { period_start(other, kind) == start }
   } by {
     a_key_has_one_period(other, start, kind)
   }
@@ -165,7 +167,7 @@ inline fn Kind.is_one_key(self) -> Bool { @rule is :plain(unit) and unit != :wee
 
 // Whether all is as it was, apart from an empty total for `time`'s period if that had none.
 spec fn Groups.has_only_added(self, before: Groups<Total>, time: DateTime) -> Bool {
-  start = period_of(time, @kind)
+  start = period_start(time, @kind)
   @kind == before.kind
     and identical(@empty, before.empty)
     and if before.starts.has(start) {
@@ -176,7 +178,7 @@ spec fn Groups.has_only_added(self, before: Groups<Total>, time: DateTime) -> Bo
 }
 
 // The start of a time's period. It's opaque since few proofs need to know how that's found.
-internal spec fn period_of(time: DateTime, kind: Kind) -> DateTime {
+internal spec fn period_start(time: DateTime, kind: Kind) -> DateTime {
   opaque
   kind.truncate(time)
 }
@@ -196,5 +198,5 @@ pub proof fn a_look_up_gives_what_is_listed(groups: Groups<Int>, time: DateTime)
     if group.start == start { groups.get(time) == group.total }
   }
 
-  is_its_period(time, groups.kind)
+  truncating_gives_its_start(time, groups.kind)
 }

@@ -78,7 +78,8 @@ pub fn Kind.slots(minutes: Int) -> Kind fails KindProblem {
 
 // The first microsecond of the period that a time is in.
 pub inline fn Kind.truncate(self, time: DateTime) -> DateTime {
-  claim starts_a_period(result, self), periods_before(result, self) == periods_before(time, self)
+  claim starts_a_period(result, self),
+    kind_periods_before(result, self) == kind_periods_before(time, self)
   claim if @rule is :plain(unit) { result == time.truncate(unit) }
   claim never allocates
 
@@ -88,23 +89,23 @@ pub inline fn Kind.truncate(self, time: DateTime) -> DateTime {
   }
 
   proof numbers_keep_order(time, latest, self)
-  @start_of(@number_of(time))
+  @start_of(@period_number(time))
 }
 
 // How many periods later `end`'s is than `start`'s. It's negative if it's earlier.
 pub inline fn Kind.periods_between(self, start: DateTime, end: DateTime) -> Int {
-  claim result == periods_before(end, self) - periods_before(start, self)
+  claim result == kind_periods_before(end, self) - kind_periods_before(start, self)
   claim never allocates
 
-  @number_of(end) - @number_of(start)
+  @period_number(end) - @period_number(start)
 }
 
 const earliest = DateTime(min_year, 1, 1)
 const latest = DateTime(max_year, 12, 31, 23, 59, 59, 999_999)
 
-// How many periods come before a time's.
-inline fn Kind.number_of(self, time: DateTime) -> Size {
-  claim result == periods_before(time, self), result < 1 << 40
+// How many periods of this kind come before a time's.
+inline fn Kind.period_number(self, time: DateTime) -> Size {
+  claim result == kind_periods_before(time, self), result < 1 << 40
 
   match @rule {
     :plain(unit) => time.periods_since(earliest, unit)
@@ -116,9 +117,9 @@ inline fn Kind.number_of(self, time: DateTime) -> Size {
 }
 
 fn Kind.start_of(self, number: Size) -> DateTime {
-  proved require number <= periods_before(latest, self)
+  proved require number <= kind_periods_before(latest, self)
 
-  claim starts_a_period(result, self), periods_before(result, self) == number
+  claim starts_a_period(result, self), kind_periods_before(result, self) == number
 
   if number == 0 { return earliest }
   match @rule {
@@ -135,9 +136,9 @@ inline fn months_cut(first_month: Month) -> Int { (13 - Int(first_month)) % 12 }
 inline fn days_cut(first_weekday: LaterWeekday) -> Int { 8 - Int(first_weekday) }
 
 fn unit_start(unit: Unit, number: Size) -> DateTime {
-  proved require number <= periods_passed(latest, unit)
+  proved require number <= units_before(latest, unit)
 
-  claim starts_a_unit(result, unit), periods_passed(result, unit) == number
+  claim starts_a_unit(result, unit), units_before(result, unit) == number
 
   match unit {
     :year => after_months(12 * number)
@@ -155,7 +156,7 @@ fn unit_start(unit: Unit, number: Size) -> DateTime {
 fn after_months(months: Int) -> DateTime {
   proved require 0 <= months < 12 * max_year
 
-  claim periods_passed(result, :month) == months, starts_a_month(result)
+  claim units_before(result, :month) == months, starts_a_month(result)
 
   DateTime { word: layout.pack_date(min_year + months / 12, months % 12 + 1, 1) }
 }
@@ -188,15 +189,15 @@ spec fn starts_a_unit(t: DateTime, unit: Unit) -> Bool {
 
 spec fn starts_a_month(t: DateTime) -> Bool { t.day() == 1 and since_midnight(t) == 0 }
 
-// The number of a time's period. The lemma below ties it to `starts_a_period`.
-spec fn periods_before(t: DateTime, kind: Kind) -> Int {
+// The number of a time's period, for any kind. The lemma below ties it to `starts_a_period`.
+spec fn kind_periods_before(t: DateTime, kind: Kind) -> Int {
   opaque
   match kind.rule {
-    :plain(unit) => periods_passed(t, unit)
-    :fiscal_years(month) => (periods_passed(t, :month) + (13 - month) % 12) / 12
-    :fiscal_quarters(month) => (periods_passed(t, :month) + (13 - month) % 3) / 3
+    :plain(unit) => units_before(t, unit)
+    :fiscal_years(month) => (units_before(t, :month) + (13 - month) % 12) / 12
+    :fiscal_quarters(month) => (units_before(t, :month) + (13 - month) % 3) / 3
     :weeks(weekday) => (days(t) + 8 - weekday) / 7
-    :slots(minutes) => periods_passed(t, :minute) / minutes
+    :slots(minutes) => units_before(t, :minute) / minutes
   }
 }
 
@@ -204,20 +205,21 @@ spec fn periods_before(t: DateTime, kind: Kind) -> Int {
 pub proof fn periods_are_counted_at_their_starts(before: DateTime, t: DateTime, kind: Kind) {
   require elapsed(t) == elapsed(before) + 1
 
-  claim periods_before(earliest, kind) == 0
-  claim periods_before(t, kind) == periods_before(before, kind) + Int(starts_a_period(t, kind))
+  claim kind_periods_before(earliest, kind) == 0
+  claim kind_periods_before(t, kind)
+    == kind_periods_before(before, kind) + Int(starts_a_period(t, kind))
 
   a_smaller_word_is_an_earlier_time(before, t)
   numbers_keep_order(before, t, kind)
   numbers_keep_order(t, latest, kind)
-  spec number = periods_before(t, kind)
+  spec number = kind_periods_before(t, kind)
   spec start = kind.truncate(t)
   a_start_comes_first(start, t, kind)
   a_start_comes_first(start, before, kind)
   a_smaller_word_is_an_earlier_time(before, start)
   if starts_a_period(t, kind) {
     a_start_comes_first(t, before, kind)
-    spec next = kind.start_of(periods_before(before, kind) + 1)
+    spec next = kind.start_of(kind_periods_before(before, kind) + 1)
     a_start_comes_first(next, before, kind)
     a_smaller_word_is_an_earlier_time(before, next)
     a_smaller_word_is_an_earlier_time(next, t)

@@ -4,31 +4,33 @@ part of dateword
 
 // One that would reach outside the years 1 to 9999 is cut short there.
 pub type Period { pub readonly kind: Kind, number: Size }
-  claim @number <= periods_before(latest, @kind)
+  claim @number <= kind_periods_before(latest, @kind)
 
 Period is Equal
 
 // The period that a time is in.
 pub fn Kind.period(self, time: DateTime) -> Period {
-  claim result.kind == self, result.number == periods_before(time, self)
+  claim result.kind == self, result.number == kind_periods_before(time, self)
 
   proof numbers_keep_order(time, latest, self)
-  Period { kind: self, number: @number_of(time) }
+  Period { kind: self, number: @period_number(time) }
 }
 
 // Its first microsecond.
 pub fn Period.first(self) -> DateTime {
-  claim starts_a_period(result, @kind), periods_before(result, @kind) == @number
+  claim starts_a_period(result, @kind), kind_periods_before(result, @kind) == @number
 
   @kind.start_of(@number)
 }
 
 // Its last microsecond.
 pub fn Period.last(self) -> DateTime {
-  claim every time: DateTime { (time <= result) == (periods_before(time, @kind) <= @number) }
+  claim every time: DateTime {
+    (time <= result) == (kind_periods_before(time, @kind) <= @number)
+  }
 
-  if @number == @kind.number_of(latest) {
-    prove every time: DateTime { periods_before(time, @kind) <= @number } by {
+  if @number == @kind.period_number(latest) {
+    prove every time: DateTime { kind_periods_before(time, @kind) <= @number } by {
       numbers_keep_order(time, latest, @kind)
     }
 
@@ -38,7 +40,9 @@ pub fn Period.last(self) -> DateTime {
   next = @kind.start_of(@number + 1)
   proof a_start_comes_first(next, earliest, @kind)
   last = after_micros(next.micros() - 1)
-  prove every time: DateTime { (time <= last) == (periods_before(time, @kind) <= @number) } by {
+  prove every time: DateTime {
+    (time <= last) == (kind_periods_before(time, @kind) <= @number)
+  } by {
     a_smaller_word_is_an_earlier_time(time, next)
     a_smaller_word_is_an_earlier_time(last, time)
   }
@@ -48,10 +52,10 @@ pub fn Period.last(self) -> DateTime {
 
 // The period that's `steps` later, or earlier if that's negative.
 pub fn Period.plus(self, steps: Int) -> Period fails Problem {
-  claim succeeds == (0 <= @number + steps <= periods_before(latest, @kind))
+  claim succeeds == (0 <= @number + steps <= kind_periods_before(latest, @kind))
   claim if succeeds { result.kind == @kind and result.number == @number + steps }
 
-  if steps < -@number or steps > @kind.number_of(latest) - @number { fail :year_out_of_range }
+  if steps < -@number or steps > @kind.period_number(latest) - @number { fail :year_out_of_range }
   Period { kind: @kind, number: @number + steps }
 }
 

@@ -29,7 +29,7 @@ internal type Span {
   first: Size,  // The number of the first row's period.
   internal readonly size: Size where it <= max_rows,
 } where start.word <= end.word
-  claim @first == periods_before(@start, @kind), @size == row_count(@kind, @start, @end)
+  claim @first == kind_periods_before(@start, @kind), @size == row_count(@kind, @start, @end)
 
 internal fn Span.new(kind: Kind, start: DateTime, end: DateTime) -> Span fails RangeProblem {
   claim succeeds == can_report(kind, start, end)
@@ -41,8 +41,13 @@ internal fn Span.new(kind: Kind, start: DateTime, end: DateTime) -> Span fails R
 
   proof numbers_keep_order(start, end, kind)
   proof truncating_gives_the_latest_start(end, end, kind)
-  first = kind.number_of(start)
-  size = if start == end { 0 } else { kind.number_of(end) - first + Int(kind.truncate(end) < end) }
+  first = kind.period_number(start)
+  size = if start == end {
+    0
+  } else {
+    kind.period_number(end) - first + Int(kind.truncate(end) < end)
+  }
+
   if size > max_rows { fail :too_many_rows }
   Span { kind, start, end, first, size }
 }
@@ -57,10 +62,10 @@ internal inline fn Span.has(self, time: DateTime) -> Bool {
 // A time's row, or one past the last if it's outside the range.
 inline fn Span.row_of(self, time: DateTime) -> Size {
   claim result <= @size, (result < @size) == @has(time)
-  claim if @has(time) { result == periods_before(time, @kind) - @first }
+  claim if @has(time) { result == kind_periods_before(time, @kind) - @first }
 
   proof a_time_in_range_has_a_row(self, time)
-  if @has(time) { @kind.number_of(time) - @first } else { @size }
+  if @has(time) { @kind.period_number(time) - @first } else { @size }
 }
 
 // For each row, where its period's start is in `starts`, or `vacant` if it isn't there.
@@ -70,14 +75,14 @@ internal fn Span.positions_in(self, starts: [DateTime]) -> List<Size> {
   claim result.size == @size
   claim every row, at in result {
     if at < starts.size {
-      periods_before(starts[at], @kind) == @first + row
+      kind_periods_before(starts[at], @kind) == @first + row
     } else {
-      every start in starts { periods_before(start, @kind) != @first + row }
+      every start in starts { kind_periods_before(start, @kind) != @first + row }
     }
   }
 
   var positions = List.filled(@size, vacant)
-  for at, start in starts { positions[@kind.number_of(start) - @first] = at }
+  for at, start in starts { positions[@kind.period_number(start) - @first] = at }
 
   positions
 }
@@ -119,13 +124,15 @@ internal fn Span.heading(self, row: Size) -> (Period, Bool) {
 }
 
 internal spec fn Span.has_row_for(self, time: DateTime) -> Bool {
-  0 <= periods_before(time, @kind) - @first < @size
+  0 <= kind_periods_before(time, @kind) - @first < @size
 }
 
 // The lemma below shows that this is how many periods overlap the range.
 spec fn row_count(kind: Kind, start: DateTime, end: DateTime) -> Int {
   if start == end { return 0 }
-  periods_before(end, kind) - periods_before(start, kind) + Int(not starts_a_period(end, kind))
+  kind_periods_before(end, kind)
+    - kind_periods_before(start, kind)
+    + Int(not starts_a_period(end, kind))
 }
 
 internal spec fn can_report(kind: Kind, start: DateTime, end: DateTime) -> Bool {
@@ -152,7 +159,7 @@ spec fn is_heading(
   end: DateTime,
 ) -> Bool {
   period.kind == kind
-    and period.number == periods_before(start, kind) + row
+    and period.number == kind_periods_before(start, kind) + row
     and is_partial == (period.first() < start or end <= period.last())
 }
 
@@ -163,7 +170,7 @@ internal spec fn outside_count(times: [DateTime], start: DateTime, end: DateTime
 pub proof fn a_period_has_a_row_if_it_overlaps(period: Period, start: DateTime, end: DateTime) {
   require start <= end
 
-  spec row = period.number - periods_before(start, period.kind)
+  spec row = period.number - kind_periods_before(start, period.kind)
 
   claim (0 <= row < row_count(period.kind, start, end))
     == (start < end and period.first() < end and start <= period.last())

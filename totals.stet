@@ -14,7 +14,7 @@ part proofs/totals
 import parallel
 import ./dateword {
   DateTime, Group, Groups, Kind, RangeProblem, Report, Row, Span, Unit, a_time_in_range_has_a_row,
-  are_in_order, are_rows_of, block_size, can_report, outside_count, period_of,
+  are_in_order, are_rows_of, block_size, can_report, outside_count, period_start,
 }
 import ./parts { are_part_bounds, part_bounds }
 
@@ -33,7 +33,8 @@ pub fn total_by<Total: Owned + Copy, E>(
   join: pure fn(edit Total, Total),
 ) -> List<Group<Total>> fails E {
   claim if succeeds {
-    are_in_order(result) and are_periods_of(result.map(group => group.start), times, Kind.of(unit))
+    are_in_order(result)
+      and are_period_starts(result.map(group => group.start), times, Kind.of(unit))
   }
 
   total_by_kind(times, Kind.of(unit), empty, add, join)
@@ -48,7 +49,7 @@ pub fn total_by_kind<Total: Owned + Copy, E>(
   join: pure fn(edit Total, Total),
 ) -> List<Group<Total>> fails E {
   claim if succeeds {
-    are_in_order(result) and are_periods_of(result.map(group => group.start), times, kind)
+    are_in_order(result) and are_period_starts(result.map(group => group.start), times, kind)
   }
 
   parts = map_parts(times.size, (from, to) => total_part(times, from, to, kind, empty, add))
@@ -56,7 +57,7 @@ pub fn total_by_kind<Total: Owned + Copy, E>(
   spec (bounds, found) = (part_bounds(times.size), parts)
   prove every n, part in parts {
     part.groups.kind == kind
-      and are_periods_of(part.groups.starts, times[bounds[n]..bounds[n + 1]], kind)
+      and are_period_starts(part.groups.starts, times[bounds[n]..bounds[n + 1]], kind)
   }
 
   all = join_parts(parts, join)
@@ -126,7 +127,7 @@ inline fn total_part<Total: Owned + Copy, E>(
   require 0 <= from <= to <= times.size
 
   claim if succeeds {
-    result.groups.kind == kind and are_periods_of(result.groups.starts, times[from..to], kind)
+    result.groups.kind == kind and are_period_starts(result.groups.starts, times[from..to], kind)
   }
 
   var groups = Groups.by_kind(kind, empty)
@@ -174,13 +175,13 @@ inline fn join_parts<Total: Owned + Copy>(
   require parts.size > 0
   proved require every part in parts { part.groups.kind == parts[0].groups.kind }
 
-  claim has_periods_of_parts(result.starts, parts)
+  claim are_starts_of_parts(result.starts, parts)
 
   spec before = parts
   var rest = parts
   var all = rest.remove(0).groups
   for n, part in rest {
-    invariant all.kind == before[0].groups.kind, has_periods_of_parts(all.starts, before[..n + 1])
+    invariant all.kind == before[0].groups.kind, are_starts_of_parts(all.starts, before[..n + 1])
 
     join_part(edit all, part.groups, join)
   }
@@ -231,17 +232,14 @@ inline fn rows_of<Total: Owned + Copy>(
 }
 
 // Whether these are the starts of all the times' periods, and of no others.
-spec fn are_periods_of(starts: [DateTime], times: [DateTime], kind: Kind) -> Bool {
-  (every time in times { starts.has(period_of(time, kind)) }) and every start in starts {
-    any time in times { start == period_of(time, kind) }
+spec fn are_period_starts(starts: [DateTime], times: [DateTime], kind: Kind) -> Bool {
+  (every time in times { starts.has(period_start(time, kind)) }) and every start in starts {
+    any time in times { start == period_start(time, kind) }
   }
 }
 
 // Whether these are the starts of all the parts' periods, and of no others.
-spec fn has_periods_of_parts<Total: Owned + Copy>(
-  starts: [DateTime],
-  parts: [Part<Total>],
-) -> Bool {
+spec fn are_starts_of_parts<Total: Owned + Copy>(starts: [DateTime], parts: [Part<Total>]) -> Bool {
   (every part in parts {
     every start in part.groups.starts { starts.has(start) }
   })

@@ -128,7 +128,7 @@ proof fn a_key_adds_its_count(
   kind: Kind,
   time: DateTime,
 ) {
-  spec (shift, start, last) = (kind.shift(), period_of(time, kind), before.size - 1)
+  spec (shift, start, last) = (kind.shift(), period_start(time, kind), before.size - 1)
   spec key = time.word >> shift
   spec count = key_count(times, shift, key)
   spec (done, all) = (times_below(times, shift, key), times_below(times, shift, key + 1))
@@ -143,20 +143,20 @@ proof fn a_key_adds_its_count(
   claim are_counts_of(groups, all, kind)
 
   prove every other in times {
-    if other.word >> shift == key { period_of(other, kind) == start }
+    if other.word >> shift == key { period_start(other, kind) == start }
   } by {
     a_key_has_one_period(other, time, kind)
   }
 
   // The earlier keys' periods are no later than this one's.
-  prove every other in done { period_of(other, kind).word <= start.word } by {
+  prove every other in done { period_start(other, kind).word <= start.word } by {
     periods_keep_order(other, time, kind)  // A smaller key never has a later period.
   }
 
   prove every group in before { group.start.word <= start.word }
 
   prove are_in_order(groups)
-  prove is_joined or every other in done { period_of(other, kind) != start }
+  prove is_joined or every other in done { period_start(other, kind) != start }
   prove is_joined or period_count(done, kind, start) == 0
   prove every group in groups {
     period_count(all, kind, group.start)
@@ -170,14 +170,14 @@ proof fn a_key_adds_its_count(
     any other in groups { other.start == group.start }
   }
 
-  prove every other in all { done.has(other) or period_of(other, kind) == start }
+  prove every other in all { done.has(other) or period_start(other, kind) == start }
 }
 
 proof fn one_more_key(times: [DateTime], kind: Kind, key: Int, start: DateTime, other: DateTime) {
   spec shift = kind.shift()
 
   require every time in times {
-    if time.word >> shift == key { period_of(time, kind) == start }
+    if time.word >> shift == key { period_start(time, kind) == start }
   }
 
   claim period_count(times_below(times, shift, key + 1), kind, other)
@@ -188,7 +188,7 @@ proof fn one_more_key(times: [DateTime], kind: Kind, key: Int, start: DateTime, 
 proof fn counts_add_up(groups: [Group<Int>], times: [DateTime], kind: Kind) {
   require are_in_order(groups)
   require every time in times {
-    any group in groups { group.start == period_of(time, kind) }
+    any group in groups { group.start == period_start(time, kind) }
   }
 
   decreases times.size
@@ -200,6 +200,6 @@ proof fn counts_add_up(groups: [Group<Int>], times: [DateTime], kind: Kind) {
     counts_add_up(groups, rest, kind)
     prove groups.sum(group => period_count(times, kind, group.start))
       == groups.sum(group => period_count(rest, kind, group.start))
-        + groups.sum(group => Int(group.start == period_of(last, kind)))
+        + groups.sum(group => Int(group.start == period_start(last, kind)))
   }
 }

@@ -9,7 +9,7 @@ spec fn is_index_of(index: PeriodIndex, starts: [DateTime], kind: Kind) -> Bool 
     and (every at, start in starts { index.find(start.word) == at })
     and every time: DateTime {
       at = index.find(time.word)
-      at == vacant or (0 <= at < starts.size and starts[at] == period_of(time, kind))
+      at == vacant or (0 <= at < starts.size and starts[at] == period_start(time, kind))
     }
 }
 
@@ -21,26 +21,27 @@ proof fn starts_differ(index: PeriodIndex, starts: [DateTime], kind: Kind) {
   }
 }
 
-proof fn is_its_period(time: DateTime, kind: Kind) {
-  spec start = period_of(time, kind)
+proof fn truncating_gives_its_start(time: DateTime, kind: Kind) {
+  spec start = period_start(time, kind)
 
   claim start == kind.truncate(time)
-  claim starts_a_period(start, kind), periods_before(start, kind) == periods_before(time, kind)
+  claim starts_a_period(start, kind),
+    kind_periods_before(start, kind) == kind_periods_before(time, kind)
 }
 
 proof fn a_key_has_one_period(a: DateTime, b: DateTime, kind: Kind) {
   require a.word >> kind.shift() == b.word >> kind.shift()
 
-  claim period_of(a, kind) == period_of(b, kind)
+  claim period_start(a, kind) == period_start(b, kind)
 
   a_key_has_one_number(a, b, kind)
-  a_period_has_one_start(period_of(a, kind), period_of(b, kind), kind)
+  a_period_has_one_start(period_start(a, kind), period_start(b, kind), kind)
 }
 
 proof fn a_key_has_one_number(a: DateTime, b: DateTime, kind: Kind) {
   require a.word >> kind.shift() == b.word >> kind.shift()
 
-  claim periods_before(a, kind) == periods_before(b, kind)
+  claim kind_periods_before(a, kind) == kind_periods_before(b, kind)
 
   // Each kind's key is that of a plain unit, and its periods are made of whole ones.
   if kind.rule is :plain(unit) {
@@ -50,8 +51,8 @@ proof fn a_key_has_one_number(a: DateTime, b: DateTime, kind: Kind) {
   } else if kind.rule is :slots(minutes) {
     if minutes % 60 == 0 {
       a_key_has_one_unit(a, b, :hour)
-      an_hour_is_in_one_slot(periods_passed(a, :minute), minutes)
-      an_hour_is_in_one_slot(periods_passed(b, :minute), minutes)
+      an_hour_is_in_one_slot(units_before(a, :minute), minutes)
+      an_hour_is_in_one_slot(units_before(b, :minute), minutes)
     } else {
       a_key_has_one_unit(a, b, :minute)
     }
@@ -63,7 +64,7 @@ proof fn a_key_has_one_number(a: DateTime, b: DateTime, kind: Kind) {
 proof fn a_key_has_one_unit(a: DateTime, b: DateTime, unit: Unit) {
   require a.word >> shift_of(unit) == b.word >> shift_of(unit)
 
-  claim periods_passed(a, unit) == periods_passed(b, unit)
+  claim units_before(a, unit) == units_before(b, unit)
 
   prove start_fields(a, unit) == start_fields(b, unit)
 }
@@ -75,24 +76,24 @@ proof fn an_hour_is_in_one_slot(minute: Int, length: Int) {
 }
 
 proof fn a_start_is_its_own_period(time: DateTime, kind: Kind) {
-  spec start = period_of(time, kind)
+  spec start = period_start(time, kind)
 
-  claim period_of(start, kind) == start
+  claim period_start(start, kind) == start
   claim not kind.is_one_key() or start.word >> kind.shift() == time.word >> kind.shift()
 
-  is_its_period(time, kind)
-  is_its_period(start, kind)
-  a_period_has_one_start(start, period_of(start, kind), kind)
+  truncating_gives_its_start(time, kind)
+  truncating_gives_its_start(start, kind)
+  a_period_has_one_start(start, period_start(start, kind), kind)
 }
 
 proof fn periods_keep_order(a: DateTime, b: DateTime, kind: Kind) {
   require a.word >> kind.shift() < b.word >> kind.shift()
 
-  claim period_of(a, kind).word <= period_of(b, kind).word
+  claim period_start(a, kind).word <= period_start(b, kind).word
 
-  is_its_period(a, kind)
-  is_its_period(b, kind)
+  truncating_gives_its_start(a, kind)
+  truncating_gives_its_start(b, kind)
   prove a.word <= b.word
   numbers_keep_order(a, b, kind)
-  a_start_comes_first(period_of(a, kind), period_of(b, kind), kind)
+  a_start_comes_first(period_start(a, kind), period_start(b, kind), kind)
 }

@@ -3,21 +3,23 @@
 part of dateword
 
 proof fn numbers_keep_order(a: DateTime, b: DateTime, kind: Kind) {
-  claim if a.word <= b.word { 0 <= periods_before(a, kind) <= periods_before(b, kind) }
+  claim if a.word <= b.word {
+    0 <= kind_periods_before(a, kind) <= kind_periods_before(b, kind)
+  }
 
   if a.word <= b.word {
     a_smaller_word_is_an_earlier_time(b, a)
     months_keep_order(a, b)
     prove 0 <= elapsed(a) <= elapsed(b)
     prove 0 <= days(a) <= days(b)
-    prove 0 <= periods_before(a, kind) <= periods_before(b, kind) by { cases kind.rule }
+    prove 0 <= kind_periods_before(a, kind) <= kind_periods_before(b, kind) by { cases kind.rule }
   }
 }
 
 proof fn months_keep_order(a: DateTime, b: DateTime) {
-  claim if a.word <= b.word { 0 <= periods_passed(a, :month) <= periods_passed(b, :month) }
+  claim if a.word <= b.word { 0 <= units_before(a, :month) <= units_before(b, :month) }
   claim if starts_a_month(a) and b.word < a.word {
-    periods_passed(b, :month) < periods_passed(a, :month)
+    units_before(b, :month) < units_before(a, :month)
   }
 }
 
@@ -25,7 +27,8 @@ proof fn months_keep_order(a: DateTime, b: DateTime) {
 proof fn a_start_comes_first(start: DateTime, time: DateTime, kind: Kind) {
   require starts_a_period(start, kind)
 
-  claim (time.word < start.word) == (periods_before(time, kind) < periods_before(start, kind))
+  claim (time.word < start.word)
+    == (kind_periods_before(time, kind) < kind_periods_before(start, kind))
 
   numbers_keep_order(start, time, kind)
   if time.word < start.word {
@@ -34,22 +37,22 @@ proof fn a_start_comes_first(start: DateTime, time: DateTime, kind: Kind) {
     prove 0 <= elapsed(time) < elapsed(start)
     if kind.rule is :plain(unit) { a_unit_starts_on_a_multiple(start, unit) }
     if kind.rule is :slots(minutes) { a_slot_starts_on_a_multiple(start, minutes) }
-    prove periods_before(time, kind) < periods_before(start, kind) by { cases kind.rule }
+    prove kind_periods_before(time, kind) < kind_periods_before(start, kind) by { cases kind.rule }
   }
 }
 
 proof fn a_period_has_one_start(a: DateTime, b: DateTime, kind: Kind) {
   require starts_a_period(a, kind), starts_a_period(b, kind)
 
-  claim if periods_before(a, kind) == periods_before(b, kind) { a == b }
+  claim if kind_periods_before(a, kind) == kind_periods_before(b, kind) { a == b }
 
   a_start_comes_first(a, b, kind)
 }
 
 proof fn a_unit_starts_on_a_multiple(t: DateTime, unit: Unit) {
   claim starts_a_unit(t, unit) == match unit {
-    :year => starts_a_month(t) and periods_passed(t, :month) % 12 == 0
-    :quarter => starts_a_month(t) and periods_passed(t, :month) % 3 == 0
+    :year => starts_a_month(t) and units_before(t, :month) % 12 == 0
+    :quarter => starts_a_month(t) and units_before(t, :month) % 3 == 0
     :month => starts_a_month(t)
     :week => elapsed(t) % 604_800_000_000 == 0
     :day => elapsed(t) % 86_400_000_000 == 0
@@ -61,7 +64,7 @@ proof fn a_unit_starts_on_a_multiple(t: DateTime, unit: Unit) {
 
 proof fn a_slot_starts_on_a_multiple(t: DateTime, minutes: SlotMinutes) {
   claim starts_a_unit(t, :minute) == (elapsed(t) % 60_000_000 == 0)
-  claim (t.hour() * 60 + t.minute()) % minutes == periods_passed(t, :minute) % minutes
+  claim (t.hour() * 60 + t.minute()) % minutes == units_before(t, :minute) % minutes
 
   // Slots divide a day, so counting from midnight is the same as counting from the year 1.
   a_day_is_whole_slots(days(t), t.hour() * 60 + t.minute(), minutes)
@@ -76,8 +79,9 @@ proof fn a_day_is_whole_slots(day: Int, minute: Int, length: Int) {
 proof fn a_unit_truncates_to_its_start(time: DateTime, unit: Unit) {
   spec (start, kind) = (time.truncate(unit), Kind.of(unit))
 
-  claim starts_a_period(start, kind), periods_before(start, kind) == periods_before(time, kind)
+  claim starts_a_period(start, kind),
+    kind_periods_before(start, kind) == kind_periods_before(time, kind)
 
   prove starts_a_unit(start, unit)
-  prove periods_passed(start, unit) == periods_passed(time, unit)
+  prove units_before(start, unit) == units_before(time, unit)
 }

@@ -4,10 +4,10 @@ part of dateword
 
 internal proof fn a_time_in_range_has_a_row(span: Span, time: DateTime) {
   claim if span.has(time) {
-    span.has_row_for(time) and span.has_row_for(period_of(time, span.kind))
+    span.has_row_for(time) and span.has_row_for(period_start(time, span.kind))
   }
 
-  is_its_period(time, span.kind)
+  truncating_gives_its_start(time, span.kind)
   numbers_keep_order(span.start, time, span.kind)
   if starts_a_period(span.end, span.kind) { a_start_comes_first(span.end, time, span.kind) }
 }

@@ -10,14 +10,14 @@ proof fn parts_have_every_period<Total: Owned + Copy>(
   kind: Kind,
 ) {
   require are_part_bounds(bounds, times.size), bounds.size == parts.size + 1
-  require has_periods_of_parts(starts, parts)
+  require are_starts_of_parts(starts, parts)
   require every n, part in parts {
-    are_periods_of(part.groups.starts, times[bounds[n]..bounds[n + 1]], kind)
+    are_period_starts(part.groups.starts, times[bounds[n]..bounds[n + 1]], kind)
   }
 
-  claim are_periods_of(starts, times, kind)
+  claim are_period_starts(starts, times, kind)
 
-  prove every at, time in times { starts.has(period_of(time, kind)) } by {
+  prove every at, time in times { starts.has(period_start(time, kind)) } by {
     spec n = part_at(bounds, bounds.size - 1, at)
     prove times[bounds[n]..bounds[n + 1]][at - bounds[n]] == time
   }
@@ -39,7 +39,7 @@ proof fn ordering_keeps_the_periods<Total: Owned + Copy>(
   times: [DateTime],
   kind: Kind,
 ) {
-  require are_periods_of(before, times, kind)
+  require are_period_starts(before, times, kind)
   require every start in before {
     any group in groups { group.start == start }
   }
@@ -48,7 +48,7 @@ proof fn ordering_keeps_the_periods<Total: Owned + Copy>(
 
   spec starts = groups.map(group => group.start)
 
-  claim are_periods_of(starts, times, kind)
+  claim are_period_starts(starts, times, kind)
 
   prove every at, group in groups { starts[at] == group.start }  // Each group has its start.
   prove every start in before { starts.has(start) }              // None is lost,

@@ -16,7 +16,7 @@ test "a difference agrees with the plain calendar" (first: Sample, second: Sampl
   expect a.since(b).micros() == Plain.of(a).elapsed() - Plain.of(b).elapsed()
 }
 
-test "one microsecond can cross into a new period of every kind" {
+test "one microsecond can cross into a new period of every unit" {
   (before, monday) = (DateTime(2023, 12, 31, 23, 59, 59, 999_999), DateTime(2024, 1, 1))
   unit = each(Unit.all)
   expect monday.periods_since(before, unit) == 1 and before.periods_since(monday, unit) == -1

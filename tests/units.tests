@@ -1,7 +1,7 @@
 import dateword { DateTime, Unit }
 import ./model { Plain, Sample }
 
-test "truncating gives the start of each kind of period" {
+test "truncating gives the start of each unit" {
   (unit, start) = each(
     (Unit.year, "2024-01-01T00:00:00"),
     (Unit.quarter, "2024-07-01T00:00:00"),
@@ -22,7 +22,7 @@ test "a week can start in the year before" {
   expect sunday.truncate(:week) == DateTime(2026, 12, 28)
 }
 
-test "the first microsecond starts every kind of period" {
+test "the first microsecond starts a period of every unit" {
   expect DateTime(1, 1, 1).truncate(each(Unit.all)) == DateTime(1, 1, 1)
 }
 
