@@ -12,34 +12,34 @@ const page_size = 512
 
 inline fn slot(word: InRange) -> Int { (word >> day_shift) & (page_size - 1) }
 
-// There are fourteen kinds of year, since one starts on any of seven weekdays and may be a leap
+// A year has one of fourteen *patterns*, since it starts on any of seven weekdays and may be a leap
 // year. Leap years have the odd numbers.
-const kind_count = 14
+const pattern_count = 14
 
 type YearNumber = Int where min_year <= it <= max_year
 
-fn kind_of(year: YearNumber) -> Int { new_year(year) % 7 * 2 + Int(is_leap_year(year)) }
+fn pattern_of(year: YearNumber) -> Int { new_year(year) % 7 * 2 + Int(is_leap_year(year)) }
 fn new_year(year: YearNumber) -> DayNumber { calendar.day_number(year, 1, 1) }
 
-// A year of each kind, in order.
+// A year of each pattern, in order.
 const sample_years = [
   2001, 2024, 2002, 2008, 2003, 2020, 2009, 2004, 2010, 2016, 2005, 2000, 2006, 2012,
 ]
 
 data Year {
-  start: u32 where it <= last_day_number,              // The day number of January 1.
-  page: u16 where it <= (kind_count - 1) * page_size,  // Where its kind's page starts in `days`.
-  leap_page: u16 where it <= page_size,                // The same, for `day_slots`.
+  start: u32 where it <= last_day_number,                 // The day number of January 1.
+  page: u16 where it <= (pattern_count - 1) * page_size,  // Where its page starts in `days`.
+  leap_page: u16 where it <= page_size,                   // The same, for `day_slots`.
 }
 
 // There's no year 0, so its item is never read.
 const years: Years = List.filled_by(max_year + 1, n => {
   year = max(n, min_year)
-  kind = kind_of(year)
+  pattern = pattern_of(year)
   Year {
     start: u32(new_year(year)),
-    page: u16(kind * page_size),
-    leap_page: u16(kind % 2 * page_size),
+    page: u16(pattern * page_size),
+    leap_page: u16(pattern % 2 * page_size),
   }
 })
 
@@ -49,9 +49,9 @@ data Day {
   month_length: u8 where 28 <= it <= 31,
 }
 
-// A page for each kind of year. Where a slot isn't a date, only its month's length is ever read. A
-// quarter's unused fourth month has the length of its third.
-const days: Days = List.filled_by(kind_count * page_size, at => {
+// A page for each pattern of year. Where a slot isn't a date, only its month's length is ever read.
+// A quarter's unused fourth month has the length of its third.
+const days: Days = List.filled_by(pattern_count * page_size, at => {
   (year, date) = (sample_years[at / page_size], (at % page_size) << day_shift)
   month = layout.month(date) - Int(layout.month_in_quarter(date) == 3)
   day = min(layout.day(date), 31)

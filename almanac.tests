@@ -5,8 +5,8 @@ fn plain_date(number: DayNumber) -> Int {
   layout.pack_date(year, month, day)
 }
 
-test "the sample years are one of each kind" {
-  for kind, year in sample_years { expect kind_of(year) == kind }
+test "the sample years are one of each pattern" {
+  for pattern, year in sample_years { expect pattern_of(year) == pattern }
 }
 
 test "every day has its number, its Monday and its months' lengths" {
@@ -20,8 +20,8 @@ test "every day has its number, its Monday and its months' lengths" {
   }
 }
 
-test "every short step from every day of every kind of year" {
-  year = sample_years[each(0..kind_count)] - each(0, 1)
+test "every short step from every day of every pattern of year" {
+  year = sample_years[each(0..pattern_count)] - each(0, 1)
   for number in new_year(year)..new_year(year + 1) {
     for count in 0..=max_days_later {
       expect days_later(plain_date(number), count) == plain_date(number + count)

@@ -19,7 +19,7 @@ pub fn count_by_kind(times: [DateTime], kind: Kind) -> List<Group<Int>> {
   for at, time in times {
     invariant every earlier in times[..at] { counts.starts.has(period_start(earlier, kind)) }
     invariant every n, start in counts.starts {
-      0 < counts.totals[n] == period_count(times[..at], kind, start)
+      0 < counts.totals[n] == times_in_period(times[..at], kind, start)
     }
 
     proof starts_differ(counts.index, counts.starts, kind)
@@ -35,10 +35,10 @@ spec fn are_counts_of(groups: [Group<Int>], times: [DateTime], kind: Kind) -> Bo
     and (every time in times {
       any group in groups { group.start == period_start(time, kind) }
     })
-    and every group in groups { 0 < group.total == period_count(times, kind, group.start) }
+    and every group in groups { 0 < group.total == times_in_period(times, kind, group.start) }
 }
 
-spec fn period_count(times: [DateTime], kind: Kind, start: DateTime) -> Int {
+spec fn times_in_period(times: [DateTime], kind: Kind, start: DateTime) -> Int {
   times.count(time => period_start(time, kind) == start)
 }
 
@@ -81,7 +81,7 @@ fn tally_by(times: [DateTime], kind: Kind) -> List<Group<Int>>? {
 
   if end - first > max_parts * max_slots { return none }
 
-  prove every key: Int { total_at(found, key) == key_count(times, shift, key) } by {
+  prove every key: Int { total_at(found, key) == times_with_key(times, shift, key) } by {
     parts_add_up(found, times, bounds, shift, key)
   }
 
@@ -102,7 +102,7 @@ inline fn groups_in(
 ) -> List<Group<Int>>? {
   proved require tallies.size <= max_parts, times.size <= 1 << 56, end <= 1 << 57
   proved require every key: Int {
-    total_at(tallies, key) == key_count(times, kind.shift(), key)
+    total_at(tallies, key) == times_with_key(times, kind.shift(), key)
   }
 
   proved require every time in times { first <= time.word >> kind.shift() < end }
@@ -185,14 +185,14 @@ fn tally(times: [DateTime], shift: Shift, max_slots: Size) -> Window? {
   }
 
   prove every key: Int {
-    counts.value(key) == key_count(times[..4 * height], shift, key)
+    counts.value(key) == times_with_key(times[..4 * height], shift, key)
   } by {
     columns_cover_the_list(times, shift, key)
   }
 
   for at, time in times[4 * height..] {
     invariant every key: Int {
-      counts.value(key) == key_count(times[..4 * height + at], shift, key)
+      counts.value(key) == times_with_key(times[..4 * height + at], shift, key)
     }
 
     if not add_one(edit counts, time.word >> shift, max_slots) { return none }

@@ -142,6 +142,7 @@ fn Span.row_at(self, place: Size) -> Size {
   @row_of(max(first, @start))
 }
 
+// How many keys the range touches.
 inline fn Span.key_count(self) -> Size {
   (@end.word >> @kind.shift()) - (@start.word >> @kind.shift()) + 1
 }

@@ -32,7 +32,9 @@ fn sort_in_pieces(edit times: [DateTime], piece_size: Size) {
 
     var finer: List<Int> = [0]
     for at, cut in cuts {
-      invariant are_bounds(finer, times.size), finer[0] == 0, finer[finer.size - 1] == bounds[at]
+      invariant are_rising_bounds(finer, times.size),
+        finer[0] == 0,
+        finer[finer.size - 1] == bounds[at]
       invariant every bound in finer { is_seam(times, bound) }
 
       if cut > 0 { finer.push(bounds[at] + cut) }

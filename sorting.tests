@@ -25,9 +25,9 @@ test "one line that's far out of place is sorted" {
 }
 
 test "a few times that repeat are sorted, and so are times that run backward" {
-  kinds = each(1, 2, 3, 5000)
-  expect_sorts(List.filled_by(5000, n => time_at(-n % kinds)), 64)
-  expect_sorts(List.filled_by(5000, n => time_at(Int(n % 100 == 0) * kinds)), 64)
+  distinct = each(1, 2, 3, 5000)
+  expect_sorts(List.filled_by(5000, n => time_at(-n % distinct)), 64)
+  expect_sorts(List.filled_by(5000, n => time_at(Int(n % 100 == 0) * distinct)), 64)
 }
 
 test "a log that's nearly in order takes the short way" {

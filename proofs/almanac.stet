@@ -7,7 +7,7 @@ type Years = List<Year>
   where it.size == max_year + 1 and every year in min_year..=max_year { is_year(it[year], year) }
 
 type Days = List<Day>
-  where it.size == kind_count * page_size
+  where it.size == pattern_count * page_size
     and every at in 0..it.size { is_day(it[at], at / page_size, at % page_size) }
 
 type DaySlots = List<u16>
@@ -21,8 +21,8 @@ fn is_year(item: Year, year: Int) -> Bool {
     and item.leap_page == Int(is_leap_year(year)) * page_size
 }
 
-fn is_day(item: Day, kind: Int, slot: Int) -> Bool {
-  (leap, weekday) = (kind % 2, (kind / 2 + item.in_year) % 7)
+fn is_day(item: Day, pattern: Int, slot: Int) -> Bool {
+  (leap, weekday) = (pattern % 2, (pattern / 2 + item.in_year) % 7)
   0 <= slot < page_size
     and item.month_length == length_of(leap, slot_month(slot))
     and (not is_date(leap, slot)
@@ -103,8 +103,8 @@ proof fn has_its_item(year: Int, slot: Int) {
   }
 
   has_its_year(year)
-  spec kind = calendar.days_before(year, 1) % 7 * 2 + leap_of(year)
-  prove is_day(item, kind, slot)
+  spec pattern = calendar.days_before(year, 1) % 7 * 2 + leap_of(year)
+  prove is_day(item, pattern, slot)
 }
 
 proof fn has_its_day(word: InRange) {

@@ -2,12 +2,12 @@
 
 part of dateword
 
-spec fn key_count(times: [DateTime], shift: Shift, key: Int) -> Int {
+spec fn times_with_key(times: [DateTime], shift: Shift, key: Int) -> Int {
   times.count(time => time.word >> shift == key)
 }
 
 spec fn is_tally_of(counts: Window, times: [DateTime], shift: Shift) -> Bool {
-  counts.blank == 0 and every key: Int { counts.value(key) == key_count(times, shift, key) }
+  counts.blank == 0 and every key: Int { counts.value(key) == times_with_key(times, shift, key) }
 }
 
 // How many of the first `done` times have a key, when the list is read as rows of four columns.
@@ -30,7 +30,7 @@ spec fn has_counted(counts: [i32], first: Key, times: [DateTime], shift: Shift, 
 proof fn columns_cover_the_list(times: [DateTime], shift: Shift, key: Int) {
   spec height = times.size / 4
 
-  claim in_columns(times, shift, key, 4 * height) == key_count(times[..4 * height], shift, key)
+  claim in_columns(times, shift, key, 4 * height) == times_with_key(times[..4 * height], shift, key)
 
   rows_are_four_runs(times, shift, key, height)
 }
@@ -42,10 +42,10 @@ proof fn rows_are_four_runs(times: [DateTime], shift: Shift, key: Int, rows: Int
   spec height = times.size / 4
 
   claim in_columns(times, shift, key, 4 * rows)
-    == key_count(times[..rows], shift, key)
-      + key_count(times[height..height + rows], shift, key)
-      + key_count(times[2 * height..2 * height + rows], shift, key)
-      + key_count(times[3 * height..3 * height + rows], shift, key)
+    == times_with_key(times[..rows], shift, key)
+      + times_with_key(times[height..height + rows], shift, key)
+      + times_with_key(times[2 * height..2 * height + rows], shift, key)
+      + times_with_key(times[3 * height..3 * height + rows], shift, key)
 
   if rows > 0 {
     rows_are_four_runs(times, shift, key, rows - 1)
@@ -83,13 +83,13 @@ proof fn parts_add_up(
 
   decreases tallies.size
 
-  claim total_at(tallies, key) == key_count(times[..bounds[tallies.size]], shift, key)
+  claim total_at(tallies, key) == times_with_key(times[..bounds[tallies.size]], shift, key)
 
   if tallies.size > 0 {
     spec n = tallies.size - 1
     parts_add_up(tallies[..n], times, bounds, shift, key)
     prove total_at(tallies, key)
-      == total_at(tallies[..n], key) + key_count(times[bounds[n]..bounds[n + 1]], shift, key)
+      == total_at(tallies[..n], key) + times_with_key(times[bounds[n]..bounds[n + 1]], shift, key)
   }
 }
 
@@ -102,7 +102,7 @@ proof fn a_time_is_in_a_tally(
   end: Int,
 ) {
   require times.has(time),
-    total_at(tallies, time.word >> shift) == key_count(times, shift, time.word >> shift)
+    total_at(tallies, time.word >> shift) == times_with_key(times, shift, time.word >> shift)
   require every part in tallies {
     part is some(tally) and first <= tally.first and tally.first + tally.slots.size <= end
   }
@@ -115,7 +115,7 @@ spec fn times_below(times: [DateTime], shift: Shift, key: Int) -> [DateTime] {
 }
 
 proof fn an_empty_key_adds_nothing(times: [DateTime], shift: Shift, key: Int) {
-  require key_count(times, shift, key) <= 0
+  require times_with_key(times, shift, key) <= 0
 
   claim times_below(times, shift, key + 1) == times_below(times, shift, key)
 }
@@ -130,7 +130,7 @@ proof fn a_key_adds_its_count(
 ) {
   spec (shift, start, last) = (kind.shift(), period_start(time, kind), before.size - 1)
   spec key = time.word >> shift
-  spec count = key_count(times, shift, key)
+  spec count = times_with_key(times, shift, key)
   spec (done, all) = (times_below(times, shift, key), times_below(times, shift, key + 1))
   spec is_joined = last >= 0 and before[last].start == start
 
@@ -157,15 +157,15 @@ proof fn a_key_adds_its_count(
 
   prove are_in_order(groups)
   prove is_joined or every other in done { period_start(other, kind) != start }
-  prove is_joined or period_count(done, kind, start) == 0
+  prove is_joined or times_in_period(done, kind, start) == 0
   prove every group in groups {
-    period_count(all, kind, group.start)
-      == period_count(done, kind, group.start) + if group.start == start { count } else { 0 }
+    times_in_period(all, kind, group.start)
+      == times_in_period(done, kind, group.start) + if group.start == start { count } else { 0 }
   } by {
     one_more_key(times, kind, key, start, group.start)
   }
 
-  prove every group in groups { 0 < group.total == period_count(all, kind, group.start) }
+  prove every group in groups { 0 < group.total == times_in_period(all, kind, group.start) }
   prove every group in before {
     any other in groups { other.start == group.start }
   }
@@ -180,9 +180,9 @@ proof fn one_more_key(times: [DateTime], kind: Kind, key: Int, start: DateTime, 
     if time.word >> shift == key { period_start(time, kind) == start }
   }
 
-  claim period_count(times_below(times, shift, key + 1), kind, other)
-    == period_count(times_below(times, shift, key), kind, other)
-      + if other == start { key_count(times, shift, key) } else { 0 }
+  claim times_in_period(times_below(times, shift, key + 1), kind, other)
+    == times_in_period(times_below(times, shift, key), kind, other)
+      + if other == start { times_with_key(times, shift, key) } else { 0 }
 }
 
 proof fn counts_add_up(groups: [Group<Int>], times: [DateTime], kind: Kind) {
@@ -193,13 +193,13 @@ proof fn counts_add_up(groups: [Group<Int>], times: [DateTime], kind: Kind) {
 
   decreases times.size
 
-  claim groups.sum(group => period_count(times, kind, group.start)) == times.size
+  claim groups.sum(group => times_in_period(times, kind, group.start)) == times.size
 
   if times.last() is some(last) {
     spec rest = times[..times.size - 1]
     counts_add_up(groups, rest, kind)
-    prove groups.sum(group => period_count(times, kind, group.start))
-      == groups.sum(group => period_count(rest, kind, group.start))
+    prove groups.sum(group => times_in_period(times, kind, group.start))
+      == groups.sum(group => times_in_period(rest, kind, group.start))
         + groups.sum(group => Int(group.start == period_start(last, kind)))
   }
 }

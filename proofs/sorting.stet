@@ -15,21 +15,22 @@ spec fn is_seam(times: [DateTime], at: Int) -> Bool {
   }
 }
 
-spec fn are_bounds(bounds: [Int], size: Int) -> Bool {
+// Whether these positions never fall, and are all in a list of this size.
+spec fn are_rising_bounds(bounds: [Int], size: Int) -> Bool {
   bounds.size > 0
     and 0 <= bounds[0]
     and every k in 1..bounds.size { 0 <= bounds[k - 1] <= bounds[k] <= size }
 }
 
 spec fn is_in_pieces(times: [DateTime], bounds: [Int]) -> Bool {
-  are_bounds(bounds, times.size)
+  are_rising_bounds(bounds, times.size)
     and bounds[0] == 0
     and bounds[bounds.size - 1] == times.size
     and every bound in bounds { is_seam(times, bound) }
 }
 
 spec fn piece_of(times: [DateTime], bounds: [Int], at: Int) -> [DateTime] {
-  require 0 <= at < bounds.size - 1, are_bounds(bounds, times.size)
+  require 0 <= at < bounds.size - 1, are_rising_bounds(bounds, times.size)
 
   times[bounds[at]..bounds[at + 1]]
 }
