@@ -3,6 +3,7 @@
 import dateword { DateTime, Groups, Kind, Unit, count_by, count_by_kind, count_report }
 import sim
 import dateword/totals { total_by, total_by_kind, total_report }
+import ./helpers { add_one, join_sums, own_kinds }
 import ./kind_model { all_choices, slot_lengths }
 import ./model { Sample }
 
@@ -26,9 +27,7 @@ fn bytes_to_count(times: [DateTime], unit: Unit) -> Int {
 }
 
 fn bytes_to_total(times: [DateTime], unit: Unit) -> Int {
-  sim.bytes_allocated(() => {
-    _ = total_by(times, unit, 0, (edit sum, _) => { sum += 1 }, (edit sum, more) => { sum += more })
-  })
+  sim.bytes_allocated(() => { _ = total_by(times, unit, 0, add_one, join_sums) })
 }
 
 // A period that's shorter than a day can move from the Map to the window when it's seen again,
@@ -103,7 +102,7 @@ test "Groups of any kind allocates nothing for times that it has seen" {
 }
 
 test "Groups allocates nothing for the other minutes of a slot that it has seen" {
-  (times, minutes) = (times_of(each(Spread.all))[..16], slot_lengths[each(0..36)])
+  (times, minutes) = (times_of(each(Spread.all))[..16], each(slot_lengths))
   kind = Kind.slots(minutes)
   var counts = Groups.by_kind(kind, 0)
   for time in times.repeat(times.size) { counts.total(time) += 1 }
@@ -115,17 +114,13 @@ test "Groups allocates nothing for the other minutes of a slot that it has seen"
   }) == 0
 }
 
-fn own_kinds() -> List<Kind> {
-  [Kind.fiscal_years(4), Kind.fiscal_quarters(2), Kind.weeks(7), Kind.slots(90)]
-}
-
 test "a long list takes no more memory for more values by a business's own periods" {
-  (times, kind) = (times_of(each(Spread.all)), own_kinds()[each(0..4)])
+  (times, kind) = (times_of(each(Spread.all)), each(own_kinds()))
   [fewer, more] = [full_repeats, 2 * full_repeats].map(repeats => {
     all = times.repeat(repeats)
     sim.bytes_allocated(() => {
       _ = count_by_kind(all, kind)
-      _ = total_by_kind(all, kind, 0, (edit sum, _) => { sum += 1 }, (edit sum, n) => { sum += n })
+      _ = total_by_kind(all, kind, 0, add_one, join_sums)
     })
   }) else panic("two sizes")
 
@@ -134,21 +129,13 @@ test "a long list takes no more memory for more values by a business's own perio
 
 // Every time is in its own second, and the range has none of them, some or all.
 test "a report takes no more memory for more values, inside its range or outside" {
-  kind = own_kinds()[each(0..4)]
+  kind = each(own_kinds())
   (start, end) = (DateTime(2024, 1, each(1, 20, 31)), DateTime(2024, 2, 1))
   bytes = [1, 2].map(step => {
     times = List.filled_by(step << 18, n => DateTime(2024, 1, 1).plus(n * 8s / step))
     sim.bytes_allocated(() => {
       _ = count_report(times, kind, start, end)
-      _ = total_report(
-        times,
-        kind,
-        start,
-        end,
-        0,
-        (edit n, _) => { n += 1 },
-        (edit n, more) => { n += more },
-      )
+      _ = total_report(times, kind, start, end, 0, add_one, join_sums)
     })
   })
 

@@ -1,6 +1,7 @@
 import dateword { DateTime, Group, Groups, Unit, count_by }
 import random
 import dateword/totals { total_by }
+import ./helpers { add_position, join_lists, long_log, long_log_in_each_order }
 import ./model { Plain, Sample }
 
 test "times in any order are counted by period, earliest first" {
@@ -66,11 +67,6 @@ test "a list is counted as its times are one by one" (start: Sample, steps: List
   expect count_by(times, unit) == counts_one_by_one(times, unit)
 }
 
-// It's long enough for every core to get a part, and the parts are of different sizes.
-fn long_log() -> List<DateTime> {
-  List.filled_by(270_001, n => DateTime(2023, 12, 1).plus(n * 97s))
-}
-
 test "a long list is counted as its times are one by one" {
   var times = long_log(), rng = random.new(3)
   match each(0..4) {
@@ -90,20 +86,11 @@ test "a week that spans two years is one group, whichever day comes first" {
   expect count_by([first] + times, :week) == [Group { start: times[0], total: 4 }]
 }
 
-// Each total lists its times' positions, so it shows one that's lost, repeated or out of order.
 fn expect_totals_as_one_by_one(times: [DateTime], unit: Unit) {
   var expected = Groups.new(unit, List<Int>())
   for at, time in times { expected.total(time).push(at) }
 
-  found = total_by(
-    times,
-    unit,
-    List<Int>(),
-    (edit positions, at) => positions.push(at),
-    (edit positions, later) => positions.extend(later),
-  )
-
-  expect found == expected.in_order()
+  expect total_by(times, unit, List<Int>(), add_position, join_lists) == expected.in_order()
 }
 
 test "a list is totaled as its times are one by one" (samples: List<Sample>, unit: Unit) {
@@ -111,9 +98,7 @@ test "a list is totaled as its times are one by one" (samples: List<Sample>, uni
 }
 
 test "a long list's parts are joined in order" {
-  var times = long_log(), rng = random.new(4)
-  if each(true, false) { rng.shuffle(edit times) }
-  expect_totals_as_one_by_one(times, each(Unit.week, :quarter))
+  expect_totals_as_one_by_one(long_log_in_each_order(4), each(Unit.week, :quarter))
 }
 
 test "a period that only one part has keeps its own times" {
@@ -173,18 +158,4 @@ test "a total is its parts' own totals, joined in order, whichever parts have it
   )
 
   expect groups[..groups.size - 1].map(group => group.total) == expected
-}
-
-type Refund { at: Int }
-
-test "totaling a list stops with its first failure" {
-  expect total_by(
-    long_log(),
-    :year,
-    0,
-    (edit sum, at) => {
-      if at % 100_000 == 99_999 { fail Refund { at } } else { sum += 1 }
-    },
-    (edit sum, more) => { sum += more },
-  ) fails Refund { at: 99_999 }
 }

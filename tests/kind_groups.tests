@@ -1,6 +1,7 @@
 import dateword { DateTime, Group, Groups, Kind, count_by_kind }
 import random
 import dateword/totals { total_by_kind }
+import ./helpers { add_one, join_sums, long_log_in_each_order, own_kinds }
 import ./kind_model { Choice, all_choices, first_time, last_time }
 import ./model { Sample }
 
@@ -22,8 +23,7 @@ fn expect_counts(times: [DateTime], kind: Kind, starts: [DateTime]) {
 
   expect counts.in_order() == expected
   expect count_by_kind(times, kind) == expected
-  expect total_by_kind(times, kind, 0, (edit n, _) => { n += 1 }, (edit n, more) => { n += more })
-    == expected
+  expect total_by_kind(times, kind, 0, add_one, join_sums) == expected
 }
 
 test "all three ways of grouping agree with the plain calendar" (
@@ -35,7 +35,7 @@ test "all three ways of grouping agree with the plain calendar" (
 }
 
 test "every kind groups times that are close together, at the ends of the years too" {
-  (choice, span) = (all_choices()[each(0..75)], each(10h, 400 * 24h))
+  (choice, span) = (each(all_choices()), each(10h, 400 * 24h))
   from = [first_time, DateTime(2023, 12, 31, 20), last_time.minus(span)][each(0..3)]
   var rng = random.new(1)
   times = List.filled_by(400, _ => from.plus(rng.below(span.micros()) * 1us))
@@ -43,10 +43,6 @@ test "every kind groups times that are close together, at the ends of the years 
 }
 
 test "a long list is grouped by a business's own periods" {
-  var times = List.filled_by(270_001, n => DateTime(2023, 12, 1).plus(n * 97s))
-  var rng = random.new(2)
-  if each(true, false) { rng.shuffle(edit times) }
-  kinds = [Kind.fiscal_years(4), Kind.fiscal_quarters(2), Kind.weeks(7), Kind.slots(90)]
-  kind = kinds[each(0..4)]
+  (times, kind) = (long_log_in_each_order(2), each(own_kinds()))
   expect_counts(times, kind, times.map(time => kind.truncate(time)))
 }

@@ -36,7 +36,7 @@ test "truncating agrees with the plain calendar" (sample: Sample, choice: Choice
 }
 
 test "every kind counts one more period at each start, at the ends of the years too" {
-  choice = all_choices()[each(0..75)]
+  choice = each(all_choices())
   (kind, from) = (choice.kind(), each(first_time, DateTime(2023, 12, 31, 23), DateTime(9998, 1, 1)))
   var time = from
   for count in 0..60 {

@@ -91,7 +91,7 @@ test "the weeks around each new year have their ISO numbers" {
 
 // Labels that keep rising can't repeat. Only the year 10000 makes one longer.
 test "each period's label sorts after the one before" {
-  choice = all_choices()[each(0..75)]
+  choice = each(all_choices())
   (kind, count) = (choice.kind(), 1500)
   late = kind.period(last_time).plus(-count).first()
   var period = kind.period([first_time, DateTime(1999, 12, 31, 23, 50), late][each(0..3)])

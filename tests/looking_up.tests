@@ -120,7 +120,7 @@ test "a look-up gives what's listed for the plain calendar's period" (
 
 // The close ones are in the index's window, and the strays in its pages or its Map.
 test "every kind looks up times that are close together, and strays" {
-  (choice, span) = (all_choices()[each(0..75)], each(10h, 400 * 24h))
+  (choice, span) = (each(all_choices()), each(10h, 400 * 24h))
   var rng = random.new(1)
   times = List.filled_by(200, _ => DateTime(2023, 12, 31, 20).plus(rng.below(span.micros()) * 1us))
   added = [last_time] + times[..100] + [first_time, DateTime(1970, 1, 1)]

@@ -61,7 +61,7 @@ test "a period agrees with the plain calendar" (sample: Sample, choice: Choice) 
 }
 
 test "every kind reaches both ends of the years, and no further" {
-  choice = all_choices()[each(0..75)]
+  choice = each(all_choices())
   (first, last) = (choice.kind().period(first_time), choice.kind().period(last_time))
   for period in [first, first.plus(1), last.plus(-1), last] {
     expect_as_the_plain_calendar(choice, period.first())

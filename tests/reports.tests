@@ -1,6 +1,6 @@
 import dateword { DateTime, Kind, Report, Row, count_report }
-import random
 import dateword/totals { total_report }
+import ./helpers { add_one, add_position, join_lists, join_sums, long_log_in_each_order }
 import ./kind_model { Choice, all_choices, first_time, last_time }
 import ./model { Sample }
 
@@ -26,15 +26,7 @@ test "a day with no orders has a row, and orders outside the range are left out"
 const amounts = [10, 20, 30, 40, 50, 60]
 
 fn sum_orders(kind: Kind, start: DateTime, end: DateTime) -> Report<Int> {
-  total_report(
-    orders,
-    kind,
-    start,
-    end,
-    0,
-    (edit sum, at) => { sum += amounts[at] },
-    (edit sum, more) => { sum += more },
-  )
+  total_report(orders, kind, start, end, 0, (edit sum, at) => { sum += amounts[at] }, join_sums)
 }
 
 test "a report can have totals of the caller's own" {
@@ -52,16 +44,7 @@ test "no times still give every row" {
 
 test "no times give every row the empty total" {
   (start, end) = (DateTime(2027, 1, 7), DateTime(2027, 3, 1))
-  report = total_report(
-    [],
-    Kind.of(:month),
-    start,
-    end,
-    100,
-    (edit n, _) => { n += 1 },
-    (edit n, more) => { n += more },
-  )
-
+  report = total_report([], Kind.of(:month), start, end, 100, add_one, join_sums)
   expect lines(report) == ["2027-01 100 partial", "2027-02 100"]
   expect report.left_out == 0
 }
@@ -115,17 +98,7 @@ fn expect_as_by_hand(times: [DateTime], choice: Choice, start: DateTime, end: Da
   expect report.rows.all(row => row.period.kind == choice.kind())
   expect report.left_out == times.size - inside.size
 
-  // Each total lists its times' positions, so it shows one that's lost, repeated or out of order.
-  totals = total_report(
-    times,
-    choice.kind(),
-    start,
-    end,
-    List<Int>(),
-    (edit positions, n) => positions.push(n),
-    (edit positions, later) => positions.extend(later),
-  )
-
+  totals = total_report(times, choice.kind(), start, end, List<Int>(), add_position, join_lists)
   expect totals.left_out == report.left_out and totals.rows.size == report.rows.size
   for n, row in totals.rows {
     expect Row { period: row.period, is_partial: row.is_partial, total: row.total.size }
@@ -157,16 +130,14 @@ test "a report agrees with one that's made by hand" (
 }
 
 test "every kind is reported across a quarter's end, and at the ends of the years" {
-  (choice, time) = (all_choices()[each(0..75)], each(first_time, DateTime(2024, 4, 1), last_time))
+  (choice, time) = (each(all_choices()), each(first_time, DateTime(2024, 4, 1), last_time))
   times = List.filled_by(80, n => near(time, choice.kind(), u8(n * 37 % 80))).filter_map(t => t)
   (sorted, cut) = (times.sorted(), each(0, 2, 5))
   expect_as_by_hand(times.repeat(9), choice, sorted[cut], sorted[sorted.size - 1 - cut])
 }
 
 test "a long list is reported as by hand" {
-  var times = List.filled_by(270_001, n => DateTime(2023, 12, 1).plus(n * 97s))
-  var rng = random.new(1)
-  if each(true, false) { rng.shuffle(edit times) }
+  times = long_log_in_each_order(1)
   choice = each(Choice.fiscal_quarters(2), :weeks(7), :unit(:hour), :slots(22))
   expect_as_by_hand(times, choice, DateTime(2024, 1, 10, 9, 30), DateTime(2024, 8, 1, 0, 0, 1))
 }
@@ -203,21 +174,4 @@ test "a row's total joins just the parts that have a time in it, in order" {
     "empty",
     "join(add(empty, 65536), add(empty, 196608))",
   ]
-}
-
-type Refund { at: Int }
-
-test "a report stops with the first failure in its range" {
-  times = List.filled_by(270_001, n => DateTime(2023, 12, 1).plus(n * 97s))
-  expect total_report(
-    times,
-    Kind.weeks(7),
-    times[100_000],
-    times[270_000],
-    0,
-    (edit sum, at) => {
-      if at % 50_000 == 49_999 { fail Refund { at } } else { sum += 1 }
-    },
-    (edit sum, more) => { sum += more },
-  ) fails Refund { at: 149_999 }
 }

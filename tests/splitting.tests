@@ -1,16 +1,15 @@
 // Where a long list is split. A total of floats depends on that, so it mustn't change.
 import dateword { DateTime, Group, Kind }
 import dateword/totals { total_by, total_by_kind, total_report }
+import ./helpers { join_lists }
 
 const day = DateTime(2027, 1, 7)
 
-// With these two, a total lists how many times each part added.
+// With this and `join_lists`, a total lists how many times each part added.
 fn count_in_part(edit counts: List<Int>, _at: Size) {
   counts.grow_to(1, 0)
   counts[0] += 1
 }
-
-fn list_parts(edit counts: List<Int>, later: List<Int>) { counts.extend(later) }
 
 test "a list is split by its size alone, and each time is added once" {
   (size, part_sizes) = each(
@@ -23,16 +22,16 @@ test "a list is split by its size alone, and each time is added once" {
   )
 
   times = List.filled(size, day)
-  expect total_by(times, :day, List<Int>(), count_in_part, list_parts)
+  expect total_by(times, :day, List<Int>(), count_in_part, join_lists)
     == [Group { start: day, total: part_sizes }]
-  expect total_by_kind(times, Kind.fiscal_quarters(2), List<Int>(), count_in_part, list_parts)
+  expect total_by_kind(times, Kind.fiscal_quarters(2), List<Int>(), count_in_part, join_lists)
     == [Group { start: DateTime(2026, 11, 1), total: part_sizes }]
 }
 
 test "times outside a report's range count toward where the list is split" {
   times = List.filled(1000, DateTime(2026, 1, 7)) + List.filled(130_073, day)
   (kind, end) = (Kind.of(:day), DateTime(2027, 1, 8))
-  report = total_report(times, kind, day, end, List<Int>(), count_in_part, list_parts)
+  report = total_report(times, kind, day, end, List<Int>(), count_in_part, join_lists)
   expect report.rows.map(row => row.total) == [[64_537, 65_536]]
   expect report.left_out == 1000
 }
