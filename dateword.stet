@@ -7,7 +7,7 @@ must not panic
 must terminate
 
 part counting, differences, durations, groups, kinds, labels, months, parsing, periods, printing
-part report_counts, reports, sorting, units
+part report_counts, reports, sorting, text_sizes, units
 part proofs/counting, proofs/groups, proofs/kinds, proofs/parsing, proofs/printing
 part proofs/reports, proofs/sorting
 

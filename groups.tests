@@ -15,7 +15,7 @@ test "more values in the same periods change nothing but the totals" {
 }
 
 fn is_in_window(counts: Groups<Int>, time: DateTime) -> Bool {
-  period_index.in_window(counts.index, time.word) is some(at) and at < counts.totals.size
+  counts.index.in_window(time.word) is some(at) and at < counts.totals.size
 }
 
 test "every time in a day that's been seen takes the path that can't allocate" {

@@ -1,15 +1,6 @@
-// Reading ISO 8601 text, whose fields are always in the same places:
-//
-//   YYYY-MM-DDTHH:MM:SS.ffffff
-//   0    5  8  11 14 17 20
+// Reading ISO 8601 text. text_sizes.stet shows where its fields are.
 
 part of dateword
-
-const date_size = 10
-const minutes_size = 16
-const seconds_size = 19
-const milliseconds_size = 23
-const full_size = 26
 
 // Reads `2024-02-29`, `2024-02-29T13:45`, `2024-02-29T13:45:59` or `2024-02-29T13:45:59.25`.
 // The T may be a space or a t, and the point may be a comma. A time zone, or a fraction that isn't

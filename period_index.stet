@@ -59,20 +59,19 @@ pub fn PeriodIndex.new(shift: Shift) -> PeriodIndex {
 }
 
 // The position for a word, if it has one.
-pub fn PeriodIndex.get(self, word: Word) -> Size? {
+pub inline fn PeriodIndex.get(self, word: Word) -> Size? {
   claim (result else vacant) == @find(word)
 
   if @get_quickly(word) is some(position) { return position }
-  if @shift >= layout.day_shift { return none }
-  @far_times.get(word >> @shift)
+  if @shift < layout.day_shift { @far_times.get(word >> @shift) } else { none }
 }
 
 // The same, but it only tries the window and then the pages, and not the Map. That keeps it small
 // enough to go in a caller's loop.
 //
 // `end` is past every position. If it's the size of the caller's list, one comparison finds both
-// that a slot is in use, since `unused` wraps, and that the list has its position. Testing those
-// apart adds a tenth to the instructions of `Groups.total`.
+// that a slot is in use and that the list has its position. Testing those apart adds a tenth to the
+// instructions of `Groups.total`.
 pub inline fn PeriodIndex.get_quickly(self, word: Word, end: Size = vacant) -> Size? {
   proved require @find(word) < end or @find(word) == vacant
 
@@ -84,10 +83,19 @@ pub inline fn PeriodIndex.get_quickly(self, word: Word, end: Size = vacant) -> S
 
   claim never allocates
 
-  near = @near.slot(word >> @shift) else unused
-  if u64.wrap(near) < u64(end) { return near }
+  if @in_window(word, end) is some(near) { return near }
+  if @shift < layout.day_shift { return none }
   far = @far_days.get(word)
   if far < end { far } else { none }
+}
+
+// The same, for just the window.
+pub inline fn PeriodIndex.in_window(self, word: Word, end: Size = vacant) -> Size? {
+  claim if result is some(position) { position == @find(word) }
+  claim never allocates
+
+  near: Int = @near.slot(word >> @shift) else unused  // As an i32, it takes two comparisons.
+  if 0 <= near < end { near } else { none }
 }
 
 // The position for a word, which becomes `new` if it has none.

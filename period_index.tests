@@ -21,8 +21,8 @@ test "a far-off hour joins the window once those between are dense" {
 
   // The window leaves the first hour for the rest.
   for n in 1..1000 { expect index.get_or_put(hour_word(2024, 2 * n), n) == n }
-  expect in_window(index, hour_word(2024, 2)) == 1 and in_window(index, far) is none
-  expect index.get_or_put(far, 1000) == 0 and in_window(index, far) == 0
+  expect index.in_window(hour_word(2024, 2)) == 1 and index.in_window(far) is none
+  expect index.get_or_put(far, 1000) == 0 and index.in_window(far) == 0
 }
 
 test "a position that's too large for the window is kept" {

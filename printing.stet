@@ -33,25 +33,31 @@ pub inline fn DateTime.add_to(self, edit text: Text) {
   claim never panics
   claim terminates
 
-  // In JavaScript, cutting a text copies all of it. That build has no vectors, and Stet has no more
-  // direct way to tell.
+  // In JavaScript, cutting a text copies all of it. Stet can't say whether this is JavaScript, only
+  // that such a build has no vectors. A caller's plain `stet build` gives a package none either, so
+  // it takes JavaScript's way until it's released. This can't be a function of its own, since one
+  // that calls `has_vectors` has to prove that it gives the same answer in every build.
+  is_cutting_cheap = has_vectors()
+
   proof pieces_spell(self)
-  if has_vectors() { @add_and_cut(edit text) } else { @add_up_to(@printed_size(), edit text) }
+  if is_cutting_cheap { @append_all_then_cut(edit text) } else { @append_only_needed(edit text) }
 }
 
-// Cutting the unwanted zeros off afterward takes no branch, so natively it's over twice as fast for
-// a list that mixes precisions. A JavaScript build warns of the cut, but only reaches it with a new
-// text.
-inline fn DateTime.add_and_cut(self, edit text: Text) {
+// Appends all six places, and then cuts off the unwanted zeros. That takes no branch, so natively
+// it's over twice as fast for a list that mixes precisions. A JavaScript build warns of the cut,
+// but only reaches it with a new text.
+//
+// The pieces go straight into the text, since copying them from `ascii` stalls on their stores.
+inline fn DateTime.append_all_then_cut(self, edit text: Text) {
   start = text.size
   text.reserve(full_size)
-  @add_up_to(full_size, edit text)
+  @each_piece(full_size, (_, piece) => text.add(piece.as_str()))
   text.truncate(start + @printed_size())
 }
 
-// The pieces go straight into the text, since copying them from `ascii` stalls on their stores.
-inline fn DateTime.add_up_to(self, size: PrintedSize, edit text: Text) {
-  @each_piece(size, (_, piece) => text.add(piece.as_str()))
+// Appends the same text without a cut, by branching on the precision.
+inline fn DateTime.append_only_needed(self, edit text: Text) {
+  @each_piece(@printed_size(), (_, piece) => text.add(piece.as_str()))
 }
 
 inline fn DateTime.printed_size(self) -> PrintedSize {
@@ -70,7 +76,7 @@ pub DateTime is Shown, FromText {
 
     var text = ""
     proof pieces_spell(self)
-    @add_and_cut(edit text)
+    @append_all_then_cut(edit text)
     text
   }
 
@@ -90,12 +96,19 @@ inline fn DateTime.each_piece(self, size: PrintedSize, put: fn(Size, [Ascii])) {
   put(0, year_texts[@year()])
   put(4, date_texts[(@word >> layout.day_shift) & 511])
   put(10, clock_texts[(@word >> layout.minute_shift) & 2047])
-  if size == seconds_size { return put(16, second_texts[@second()][..3]) }
+
+  // Each shorter size returns as soon as it's complete. The point comes with the seconds, since
+  // printing it with the fraction is slower, so whole seconds need that piece without it.
+  if size == seconds_size {
+    put(16, second_texts[@second()][..3])
+    return
+  }
+
   put(16, second_texts[@second()])
   put(20, triple_texts[thousands][..3])
-  if size == full_size {
-    put(23, triple_texts[@microsecond() - 1000 * thousands][..3])
-  }
+  if size == milliseconds_size { return }
+
+  put(23, triple_texts[@microsecond() - 1000 * thousands][..3])
 }
 
 // Each table covers every value of its field's bits, so that reading it needs no bounds check.
