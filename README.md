@@ -152,7 +152,7 @@ Choosing a kind can fail with a `KindProblem`: `:impossible_month`, `:impossible
 All but the year count from 0. A duration of under 28 days is added in one addition, with the fields biased so that the carries ripple (carries.stet). A longer one moves its whole days first. A date's day number, its Monday and its month's length come from tables that its bits index (almanac.stet).
 
 ## Speed
-These are for ten million times in random order over ten years, on a shared Xeon with four cores, where runs vary by half. To measure your own, run `stet build bench/main.stet -o tmp/bench && tmp/bench`. bench/sales_report.stet times a whole report, from parsing to printing, which takes about 0.6 s, bench/kinds.stet times the other kinds of period and the reports, and bench/printing.stet times each way to print.
+These are for ten million times in random order over ten years, on a shared Xeon with four cores, where runs vary by half. To measure your own, run `stet build bench/main.stet -o tmp/bench && tmp/bench`. bench/sales_report.stet times a whole report, from parsing to printing, which takes about 0.6 s, bench/kinds.stet times the other kinds of period and the reports, and bench/printing.stet times each way to print. They share the timer in bench/timing.stet.
 
 | Job | One core | Four cores |
 |-|-:|-:|

@@ -2,19 +2,16 @@
 import dateword { DateTime, Groups, Kind, count_by_kind, count_report, sort_times }
 import random
 import dateword/totals { total_by_kind, total_report }
+import ./timing { ms_column, size, time_runs }
 
-const size = 10_000_000
-
-// The best of several runs, in milliseconds. `work` returns how many times it accounted for.
-fn best_ms<E>(work: fn() -> Int fails E) -> Text fails E {
-  var best = 1h
-  for _ in 0..9 {
-    start = Clock.monotonic()
+// One cell of the table. `work` returns how many times it accounted for.
+fn cell<E>(work: fn() -> Int fails E) -> Text fails E {
+  timer = time_runs(_ => {
     if work() != size { panic("the counts don't add up") }
-    best = min(best, Clock.monotonic() - start)
-  }
+    size
+  })
 
-  (best.float_seconds() * 1000.0).to_fixed(1).pad_start(9)
+  ms_column(timer.best)
 }
 
 // The times are in 2017 to 2026, so these ranges have all of them, half and a tenth.
@@ -23,21 +20,21 @@ const end = DateTime(2027, 1, 1)
 
 fn time_kind(name: Str, times: [DateTime], kind: Kind) {
   var line = name.pad_end(16)
-  line += best_ms(() => count_by_kind(times, kind).sum(group => group.total))
+  line += cell(() => count_by_kind(times, kind).sum(group => group.total))
   for start in range_starts {
-    line += best_ms(() => {
+    line += cell(() => {
       report = count_report(times, kind, start, end)
       report.rows.sum(row => row.total) + report.left_out
     })
   }
 
-  line += best_ms(() => {
+  line += cell(() => {
     total_by_kind(times, kind, 0, (edit n, _) => { n += 1 }, (edit n, more) => { n += more })
       .sum(group => group.total)
   })
 
   for start in range_starts {
-    line += best_ms(() => {
+    line += cell(() => {
       report = total_report(
         times,
         kind,
@@ -51,7 +48,7 @@ fn time_kind(name: Str, times: [DateTime], kind: Kind) {
     })
   }
 
-  line += best_ms(() => {
+  line += cell(() => {
     var counts = Groups.by_kind(kind, 0)
     for time in times { counts.total(time) += 1 }
     counts.in_order().sum(group => group.total)

@@ -1,24 +1,8 @@
-// Times the package on ten million timestamps, spread at random over ten years.
+// Times the package on ten million timestamps, spread at random over ten years. printing.stet times
+// printing them.
 import dateword { DateTime, Groups, Unit, count_by, sort_times }
 import random
-
-const size = 10_000_000
-
-// Prints the best of three runs. `work` is given the run's number and returns a checksum, so that
-// the compiler can neither drop it nor do it just once.
-fn time<E>(name: Str, work: fn(Int) -> Int fails E) fails E {
-  var best = 1h, checksum = 0
-  for run in 0..3 {
-    start = Clock.monotonic()
-    checksum = work(run)
-    best = min(best, Clock.monotonic() - start)
-  }
-
-  each_ns = (F64(best.micros()) * 1000.0 / F64(size)).to_fixed(1)
-  Console.print(
-    "{name.pad_end(32)}{"{best.ms()}".pad_start(6)} ms{each_ns.pad_start(7)} ns each   {checksum}"
-  )
-}
+import ./timing { print_time, size }
 
 fn random_times(first: DateTime, end: DateTime) -> List<DateTime> {
   var rng = random.new(1)
@@ -29,13 +13,13 @@ fn random_times(first: DateTime, end: DateTime) -> List<DateTime> {
 // The checksum is the number of periods. It panics if a time wasn't counted.
 fn time_counting(order: Str, times: [DateTime], units: [Unit]) {
   for unit in units {
-    time("count by {unit}, {order}", _ => {
+    print_time("count by {unit}, {order}", _ => {
       groups = count_by(times, unit)
       if groups.sum(group => group.total) != times.size { panic("the counts don't add up") }
       groups.size
     })
 
-    time("Groups by {unit}, {order}", _ => {
+    print_time("Groups by {unit}, {order}", _ => {
       var counts = Groups.new(unit, 0)
       for t in times { counts.total(t) += 1 }
       counts.in_order().size
@@ -44,34 +28,18 @@ fn time_counting(order: Str, times: [DateTime], units: [Unit]) {
 }
 
 fn time_each<E>(name: Str, times: [DateTime], work: fn(DateTime) -> Int fails E) fails E {
-  time(name, run => {
+  print_time(name, run => {
     var checksum = run
     for t in times { checksum ^= work(t) }
     checksum
   })
 }
 
-fn time_text(times: [DateTime]) {
+fn time_parsing(times: [DateTime]) {
   var text = ""
-  time("print by interpolating", _ => {
-    text.clear()
-    for t in times { text.add("{t}") }
-    text.size
-  })
+  for t in times { text.add(t.ascii().as_str()) }
 
-  time("print by add_to", _ => {
-    text.clear()
-    for t in times { t.add_to(edit text) }
-    text.size
-  })
-
-  time("print by ascii", _ => {
-    text.clear()
-    for t in times { text.add(t.ascii().as_str()) }
-    text.size
-  })
-
-  time("parse", run => {
+  print_time("parse", run => {
     var checksum = run
     for line in text.bytes.chunks(26) { checksum ^= DateTime.parse(line).word() }
     checksum
@@ -102,13 +70,16 @@ fn main() {
     times,
     t => DateTime.from_moment(t.moment() + 90m).word(),
   )
-  time_text(times)
+  time_parsing(times)
 
-  time(
+  print_time(
     "sort by sort_by_int",
     run => sorted_word(times, run, (edit all) => all.sort_by_int(t => t.word())),
   )
-  time("sort by sort_times", run => sorted_word(times, run, (edit all) => sort_times(edit all)))
+  print_time(
+    "sort by sort_times",
+    run => sorted_word(times, run, (edit all) => sort_times(edit all)),
+  )
 
   sort_times(edit times)
   time_counting("sorted", times, [:day, :week, :quarter])

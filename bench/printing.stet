@@ -1,10 +1,9 @@
 // Times printing ten million times that are stamped in seconds, milliseconds, microseconds or a
-// mix.
+// mix, a buffer at a time. Then it times printing them all into one text.
 import dateword { DateTime }
 import json
 import random
-
-const size = 10_000_000
+import ./timing { print_time, size }
 
 // Each time is cut to one of `steps`, chosen at random.
 fn stamped_times(steps: [Duration]) -> List<DateTime> {
@@ -17,36 +16,36 @@ fn stamped_times(steps: [Duration]) -> List<DateTime> {
   })
 }
 
-// Prints the best of five runs. The text is a buffer that's reused, as it is in writing a file.
-fn time(name: Str, times: [DateTime], print: fn(DateTime, edit Text)) {
-  var best = 1h, buffer = "", bytes = 0
-  for _ in 0..5 {
-    start = Clock.monotonic()
-    bytes = 0
-    for batch in times.chunks(2000) {
-      buffer.clear()
-      for t in batch { print(t, edit buffer) }
-      bytes += buffer.size
+// The text is cleared after each batch. The checksum is the number of bytes.
+fn time_way(name: Str, times: [DateTime], batch_size: Size, print: fn(DateTime, edit Text)) {
+  var text = ""
+  print_time(name, _ => {
+    var bytes = 0
+    for batch in times.chunks(batch_size) {
+      text.clear()
+      for t in batch { print(t, edit text) }
+      bytes += text.size
     }
 
-    best = min(best, Clock.monotonic() - start)
-  }
-
-  Console.print(
-    "{name.pad_end(32)}{(best.float_seconds() * 1000.0).to_fixed(1).pad_start(8)} ms   {bytes} bytes"
-  )
+    bytes
+  })
 }
 
-fn time_printing(stamp: Str, steps: [Duration]) {
+fn time_printing(stamp: Str, steps: [Duration], batch_size: Size) {
   times = stamped_times(steps)
-  time("{stamp} by add_to", times, (t, edit text) => t.add_to(edit text))
-  time("{stamp} by interpolating", times, (t, edit text) => text.add("{t}"))
-  time("{stamp} by JSON", times, (t, edit text) => text.add(json.encode(t)))
+  time_way("{stamp} by add_to", times, batch_size, (t, edit text) => t.add_to(edit text))
+  time_way("{stamp} by interpolating", times, batch_size, (t, edit text) => text.add("{t}"))
+  time_way("{stamp} by ascii", times, batch_size, (t, edit text) => text.add(t.ascii().as_str()))
+  time_way("{stamp} by JSON", times, batch_size, (t, edit text) => text.add(json.encode(t)))
 }
+
+// A small buffer is reused, as it is in writing a file.
+const buffered = 2000
 
 fn main() {
-  time_printing("seconds", [1s])
-  time_printing("milliseconds", [1ms])
-  time_printing("microseconds", [1us])
-  time_printing("a mix", [1s, 1ms, 1us])
+  time_printing("seconds", [1s], buffered)
+  time_printing("milliseconds", [1ms], buffered)
+  time_printing("microseconds", [1us], buffered)
+  time_printing("a mix", [1s, 1ms, 1us], buffered)
+  time_printing("all in one text", [1us], size)
 }

@@ -1,13 +1,13 @@
 // A sales report over ten million orders placed across ten years, written as any caller would.
-// It's run five times on a shuffled log, and five times on one that's nearly in time order.
+// It's run several times on a shuffled log, and then on one that's nearly in time order.
 //
 // Checksums go to standard output, so that two builds can be compared, and each part's best time
 // goes to standard error. An argument sets another number of orders.
 import dateword { DateTime, Unit, count_by, sort_times }
 import random
 import dateword/totals { total_by }
+import ./timing { Timer, runs, time_line }
 
-const repeats = 5
 const units = [Unit.day, :week, :quarter, :month, :hour]
 
 data Sales { orders: Int = 0, cents: Int = 0 }
@@ -106,52 +106,46 @@ fn print_times(times: [DateTime]) -> Int {
   checksum
 }
 
-// The best time and the checksum of each part of the report.
-type Parts { results: Map<Text, (Duration, Int)> = Map() }
+// Each part of the report has a timer, since they have to run in turn.
+type Timers = Map<Text, Timer>
 
-fn Parts.time<E>(edit self, name: Str, work: fn() -> Int fails E) fails E {
-  start = Clock.monotonic()
-  checksum = work()
-  took = Clock.monotonic() - start
-  edit result = @results.get_or_insert(name, (took, checksum))
-  result = (min(result.0, took), checksum)
+fn time_part<E>(edit timers: Timers, name: Str, work: fn() -> Int fails E) fails E {
+  timers.get_or_insert(name, Timer {}).run(work)
 }
 
-fn report(log: Str, cents: [u32], edit parts: Parts) {
+fn report(log: Str, cents: [u32], edit timers: Timers) {
   var times = List<DateTime>()
-  parts.time("parse", () => {
+  time_part(edit timers, "parse", () => {
     times = parse_log(log)
     times.size
   })
 
   for unit in units {
-    parts.time("count by {unit}", () => count_orders(times, unit))
-    parts.time("total by {unit}", () => total_sales(times, cents, unit))
+    time_part(edit timers, "count by {unit}", () => count_orders(times, unit))
+    time_part(edit timers, "total by {unit}", () => total_sales(times, cents, unit))
   }
 
-  parts.time("five dates", () => work_out_dates(times))
-  parts.time("sort", () => sort_orders(edit times))
-  parts.time("print", () => print_times(times))
+  time_part(edit timers, "five dates", () => work_out_dates(times))
+  time_part(edit timers, "sort", () => sort_orders(edit times))
+  time_part(edit timers, "print", () => print_times(times))
 }
 
-fn ms(duration: Duration) -> Text { "{(duration.float_seconds() * 1000.0).to_fixed(1)} ms" }
-
 fn main() {
-  size = Size.of(Env.args().first()?.to_int() else 10_000_000) else panic("not a number of orders")
+  size = Size.of(Env.args().first()?.to_int() else timing.size) else panic("not a number of orders")
   var rng = random.new(2)
   cents = List.filled_by(size, _ => u32(rng.below(50_000)))
 
   for (order, is_shuffled) in [("shuffled", true), ("logged", false)] {
     log = make_log(size, is_shuffled)
-    var parts = Parts {}, all = 0s
-    for _ in 0..repeats { report(log, cents, edit parts) }
+    var timers = Timers(), all = 0s
+    for _ in 0..runs { report(log, cents, edit timers) }
 
-    for name, (took, checksum) in parts.results {
-      Console.print("{order} {name}: {checksum}")
-      _ = Stderr.write("{order} {name}: {ms(took)}\n")
-      all += took
+    for name, timer in timers {
+      Console.print("{order} {name}: {timer.checksum}")
+      _ = Stderr.write("{time_line("{order} {name}", timer.best)}\n")
+      all += timer.best
     }
 
-    _ = Stderr.write("{order}, one whole report: {ms(all)}\n")
+    _ = Stderr.write("{time_line("{order}, one whole report", all)}\n")
   }
 }

@@ -14,6 +14,7 @@ stet add "$package" local/dateword > added.txt 2>&1
 if grep "may not terminate" added.txt; then exit 1; fi
 
 rm -f src/*.tests
+cp "$package/bench/timing.stet" src/
 for program in demo/main.stet bench/sales_report.stet bench/kinds.stet; do
   sed 's|^import dateword|import local/dateword|' "$package/$program" > src/main.stet
   stet prove
