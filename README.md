@@ -1,30 +1,123 @@
 # dateword
-A date and time packed as calendar fields in one integer, as a Stet package. Integer order is time order, and the start of an hour, a month or a quarter is one mask away, so sorting, truncating and grouping need no conversion from a count of seconds. It covers the years 1 to 9999 to the microsecond, with no time zones or leap seconds.
+This Stet package reads timestamps and totals them by period, such as sales by day, by week or by fiscal quarter. It's for reporting code that has millions of them. It also sorts and prints times, adds durations and months to them, and measures the time between them.
 
-Add it with `stet add PATH/TO/dateword local/dateword`, and then:
+A `DateTime` packs its calendar fields into one integer, so none of that needs a conversion from a count of seconds. It covers the years 1 to 9999 to the microsecond, and has no time zones or leap seconds.
+
+## Read timestamps and total them by period
+In your project, run `stet add PATH/TO/dateword local/dateword`. Then save this program as src/main.stet, and run it with `stet run src/main.stet`.
 
 ```stet
-import local/dateword { DateTime, Groups }
+import local/dateword { DateTime }
+import local/dateword/totals { total_by }
 
 fn main() {
-  placed = DateTime.parse("2024-01-31 23:45")
-  Console.print("{placed.plus(30m)}")                    // 2024-02-01T00:15:00
-  Console.print("{placed.plus_months(1)}")               // 2024-02-29T23:45:00
-  Console.print("{placed.truncate(:quarter)}")           // 2024-01-01T00:00:00
-  Console.print("{DateTime(2024, 2, 1).since(placed)}")  // 900s
+  placed = ["2027-01-04 09:15", "2026-12-31T23:59:59.5", "2027-01-07", "2027-01-03 18:30"]
+  cents = [4000, 2500, 1250, 1000]
 
-  var sales = Groups.new(:week, 0)
-  sales.total(placed) += 40
-  sales.total(DateTime(2024, 2, 4)) += 25
-  for week in sales.in_order() {
-    Console.print("{week.start.date_text()} {week.total}")  // 2024-01-29 65
+  times = placed.map(text => DateTime.parse(text))
+  weeks = total_by(
+    times,
+    :week,
+    0,
+    (edit sum, at) => { sum += cents[at] },
+    (edit sum, more) => { sum += more },
+  )
+
+  for week in weeks {
+    Console.print("The week from {week.start.date_text()} has {week.total} cents.")
   }
 }
 ```
+```text
+The week from 2026-12-28 has 3500 cents.
+The week from 2027-01-04 has 5250 cents.
+```
 
-demo/main.stet is a longer example, which also handles bad input. Build and run it with `stet build demo/main.stet -o tmp/demo && tmp/demo`.
+`DateTime.parse` reads one timestamp, and fails if it's malformed or impossible. `total_by` takes the times in any order, and gives a total for each period that has one, earliest first. After the times, you give it four things:
 
-## Calls
+1. The unit is `:year`, `:quarter`, `:month`, `:week`, `:day`, `:hour`, `:minute` or `:second`. Weeks start on Monday.
+2. `empty` is what each total starts as. Here it's 0, but it can be a record, a list or any other value that can be copied.
+3. `add` adds one row to its period's total. It gets that row's position in `times`.
+4. `join` adds one total to another, since a long list is split among several cores.
+
+Before you use it on real data, read the warnings under [Long lists and failures](#long-lists-and-failures) and [Memory](#memory). demo/main.stet is a longer example, which also handles bad input. In this repository, you can run it with `stet build demo/main.stet -o tmp/demo && tmp/demo`.
+
+## What's proved and what's only tested
+In short, it's proved that times are read, printed, ordered and added as the calendar says, and that grouping gives the right periods and counts. The totals that `total_by`, `total_by_kind` and `total_report` put in those periods are only tested, and so is speed. The calls that are named here are described further down.
+
+**Your program has to prove again the claims that it relies on.** They're proved here only for this package's own code, and Stet doesn't take them on trust in yours. It does that work by itself when you prove or release your program, which can take most of a minute. To rely on a claim, put one on your own function that calls the package.
+
+### What's proved
+These are proved of times:
+- Every `DateTime` is a date and time that exists. `DateTime(…)` accepts exactly those and keeps their fields, and `from_word` accepts exactly their words.
+- `word()` has the layout that's shown below, and `from_word` gives the same time back.
+- Integer order is time order, and `<` agrees with it.
+- `plus`, `minus` and `plus_days` move a time by exactly the amount given, and `since` is the exact difference.
+- `plus_months` and `plus_years` keep the day and the time, or land on the last day of a shorter month.
+- Those five additions fail exactly when the result is outside the years 1 to 9999.
+- `months_since` is the most months that fit between two times, and undoes `plus_months`. `periods_since`, `weekday` and `quarter` follow the calendar.
+- `truncate` gives the start of the period, for every unit.
+- `moment` is Unix time, and `from_moment` undoes it, failing only outside those years.
+- `parse` accepts exactly the well-formed texts of real times, and gives the time that's in the text. iso_text.stet says what's well formed.
+- What's printed by `"{t}"`, `add_to` or `ascii` reads back as the same time, and `date_text` as the same date.
+- `"{t}"` and `add_to` print no point for a whole second, three places for whole milliseconds, and six for any other time. `add_to` keeps what the text had, and its two ways of appending, for builds with vectors and without, give the same text.
+- `sort_times` gives the same times, in order.
+
+These are proved of periods, groups and reports:
+- A kind can be chosen for exactly the months, weekdays and minutes given below, and its periods begin just where the table of kinds says. `kind.truncate` gives the start of a time's period, and `periods_between` is how many periods apart two times are.
+- Every time is between the first and last microsecond of just one period of a kind, and the next period begins a microsecond after that one's last. `period.plus` moves by that many periods, and fails exactly when there's no such period.
+- `count_by` and `count_by_kind` give one group for each period that has a time, earliest first, with exactly its number of times. The counts add up to the list's size.
+- `Groups` finds the total of a time's own period, or adds an empty one, and leaves the others alone. `in_order` lists each period once, earliest first, with its total.
+- `Groups.get` gives the total that `in_order` lists for a time's period, and none exactly if that isn't listed. It can't change the `Groups`, which it only borrows to read.
+- `total_by` and `total_by_kind` give one group for each period that has a time, and no others, earliest first.
+- `count_report` has one row for each period that overlaps the range, in order, which is partial exactly if some of it is outside. Each row has exactly its number of times in the range, and the rows and `left_out` add up to the list's size. It fails exactly when the end is before the start or there are too many rows.
+- When `total_report` succeeds, so would `count_report`, with the same periods, partial rows and `left_out`.
+
+These are proved of how the calls run:
+- Making, parsing or truncating a time never allocates. Nor do the five additions, the differences, `ascii` or `Groups.get`.
+- Every loop ends, and nothing in the main module panics, short of running out of memory. `total_by`, `total_by_kind` and `total_report` aren't in that module. They pass on a panic of your own `add` or `join`, and only end if those do.
+
+### Where the proofs stop
+- For `total_by`, `total_by_kind` and `total_report`, the periods are proved, but the totals in them are only tested.
+- The proofs rely on what the tables for the calendar, parsing and printing hold, which every build checks item by item.
+- They rely on Stet's own sorts and parallel loops doing what they say.
+- `Groups` is proved with Int totals, and that includes its not panicking. The three calls that total a whole list are proved with the totals and closures that this repository's programs pass. Other types of total, such as lists and texts, are only tested.
+- That a call never allocates is checked in this package's own native build, and not again in yours.
+- Your own `must not panic` can't use the package's proof. It refuses `count_by`, `total_by` and `sort_times`, and may refuse others, such as `truncate`, `plus`, `from_moment` and the calls for kinds and reports. `must only panic explicitly` accepts them all.
+- The proofs are of the Stet source. The JavaScript that's generated from it is only tested.
+- `Groups.total` has no claim of its own. What's proved is the private call that finds its total, and `count_by`, which counts through it.
+
+### What's only tested
+- Tests show that `total_by` adds each time once, to its own period's total, and joins the parts that have that period in order. They also show that it fails with the earliest failure, after which a list of under 131,072 times has nothing added. It's compared with `Groups`, and checked on ten million times.
+- They show the same of `total_by_kind` and `total_report`, that all three split a list in the same places, and that `total_report` only fails for its range or for `add`.
+- Labels are compared with a plain calendar's. To show that no two periods of a kind share one, every kind's labels are checked to keep rising over 1,500 periods at the start, the middle and the end of the years.
+- Grouping is tested to allocate nothing for a value. Tests count the bytes that each way of grouping takes as the same times repeat, with the periods close together and far apart, and that a report takes as its times double. One part is proved: `Groups` adds nothing to its index for a plain day, month, quarter or year that it has already seen.
+- The fast paths are tested to accept ordinary input. The proofs show that the answer is right on any path. No test has a time limit for grouping or sorting, so only the benchmarks would show that a call had stopped using one.
+- A script looks up ten million times among five million, to show that `Groups.get` doesn't search the periods.
+- test/javascript.sh checks that appending in JavaScript doesn't slow down as the text grows, and gives the same text as a native build. It needs node.
+- Tests show which `Problem`, `KindProblem` or `RangeProblem` a failure has, what each prints, and that JSON uses a time's printed text.
+
+The tests also compare the package with a plain calendar, a plain parser and printer, and std's calendar. test/callers_guards.sh checks that the generic code leaves no guard for a caller to prove, and slow/as_a_dependency.sh proves four programs in a project that has added the package. test/readme.sh runs each program on this page, and compares its output.
+
+## Working with times
+```stet
+import local/dateword { DateTime }
+
+fn main() {
+  placed = DateTime.parse("2024-01-31 23:45")
+  Console.print("{placed.plus(30m)}")
+  Console.print("{placed.plus_months(1)}")
+  Console.print("{placed.truncate(:quarter)}")
+  Console.print("{DateTime(2024, 2, 1).since(placed)}")
+}
+```
+```text
+2024-02-01T00:15:00
+2024-02-29T23:45:00
+2024-01-01T00:00:00
+900s
+```
+
 | Call | What it gives |
 |-|-|
 | `DateTime(year, month, day, …)` | A time. The hour, minute, second and microsecond default to 0. |
@@ -41,39 +134,8 @@ demo/main.stet is a longer example, which also handles bad input. Build and run 
 | `since(start)` | The exact difference, as a Duration. |
 | `months_since(start)` | The whole months that have passed. |
 | `periods_since(start, unit)` | How many periods later a time's is. From 23:59 to 00:01 is one day. |
-| `count_by(times, unit)` | The number of times in each period, earliest first. |
-| `Groups.new(unit, empty)`, `in_order()` | A total of your own for each period, and the list of them, earliest first. |
-| `groups.total(time)` | The total of a time's period, to change. It adds that period if it's new, even if you only read the total. The times can come in any order. |
-| `groups.get(time)` | That total, to read, or none if the period isn't listed. It changes nothing. |
-| `total_by(times, unit, empty, add, join)` | The same totals for a whole list at once, earliest first. |
 
-To compare with last week, use `get`. Reading `sales.total(…)` would add that week to the list, with 0.
-
-```stet
-today = DateTime(2027, 1, 7)
-var sales = Groups.new(:week, 0)
-sales.total(today) += 40
-
-if sales.get(today.plus_days(-7)) is some(last_week) {
-  Console.print("{sales.get(today) else 0} this week, and {last_week} last week")
-} else {
-  Console.print("nothing last week")  // This is printed, and there's still just one week.
-}
-```
-
-`get` works for any kind of period and type of total, and on a `Groups` that you can only read. It goes straight to the period, however many there are. It lends you the total, so to keep a list or a text while you change the `Groups`, write `copy names.get(time)`.
-
-`count_by`, `total_by` and `sort_times` share a long list among several cores. `total_by` is in a module of its own. `add` gets a position in `times`. Where two parts of the list have the same period, `join` adds the later one's total to the earlier one's. Both started as `empty`, so add anything that should count just once, such as an opening balance, afterward. Where a list is split depends on its size alone, so a total of floats is the same on every machine. `total_by_kind` and `total_report` split it in the same places, and the parts are joined in order.
-
-```stet
-import local/dateword/totals { total_by }
-
-weeks = total_by(times, :week, 0, (edit sum, at) => { sum += cents[at] }, (edit sum, more) => {
-  sum += more
-})
-```
-
-**A failure of `add` may not stop a long list.** With up to 131,071 times, nothing is added after the first failure. A list of 131,072 or more is split into two to four parts, on any machine, and a failure stops only its own part. So `add` may still be called for later positions, and if it panics for one, the call panics and you get no failure. Otherwise you get the failure at the earliest position, whichever happened first. So have `add` fail, and not panic, for every bad row. The same goes for `total_by_kind` and `total_report`, where times outside the range count toward the list's size.
+A call that can't give a real time fails with a `Problem`: `:impossible_date`, `:impossible_time`, `:year_out_of_range`, `:malformed` (which includes a time zone) or `:too_precise` (finer than a microsecond).
 
 A time prints the same way by `"{t}"`, by `add_to` and as JSON, and always reads back as the same time. `ascii()` always has six places.
 
@@ -83,7 +145,49 @@ A time prints the same way by `"{t}"`, by `add_to` and as JSON, and always reads
 | Whole milliseconds | Three | `2027-01-07T09:15:30.250`, `2027-01-07T09:15:30.007` |
 | Anything finer | Six, since three would change the time | `2027-01-07T09:15:30.250001` |
 
-A call that can't give a real time fails with a `Problem`: `:impossible_date`, `:impossible_time`, `:year_out_of_range`, `:malformed` (which includes a time zone) or `:too_precise` (finer than a microsecond).
+## Grouping
+There are three ways to group times. `count_by` counts a whole list, `total_by` totals one, and a `Groups` takes times one by one. `total_by` is in a module of its own, dateword/totals.
+
+| Call | What it gives |
+|-|-|
+| `count_by(times, unit)` | The number of times in each period, earliest first. |
+| `Groups.new(unit, empty)`, `in_order()` | A total of your own for each period, and the list of them, earliest first. |
+| `groups.total(time)` | The total of a time's period, to change. It adds that period if it's new, even if you only read the total. The times can come in any order. |
+| `groups.get(time)` | That total, to read, or none if the period isn't listed. It changes nothing. |
+| `total_by(times, unit, empty, add, join)` | The same totals for a whole list at once, earliest first. |
+
+To compare with last week, use `get`. Reading `sales.total(…)` would add that week to the list, with 0.
+
+```stet
+import local/dateword { DateTime, Groups }
+
+fn main() {
+  today = DateTime(2027, 1, 7)
+  var sales = Groups.new(:week, 0)
+  sales.total(today) += 40
+
+  if sales.get(today.plus_days(-7)) is some(last_week) {
+    Console.print("Last week had {last_week}.")
+  } else {
+    Console.print("Last week had no sales.")
+  }
+
+  for week in sales.in_order() { Console.print("{week.start.date_text()} {week.total}") }
+}
+```
+```text
+Last week had no sales.
+2027-01-04 40
+```
+
+`get` works for any kind of period and type of total, and on a `Groups` that you can only read. It goes straight to the period, however many there are. It lends you the total, so to keep a list or a text while you change the `Groups`, write `copy names.get(time)`.
+
+### Long lists and failures
+`count_by`, `total_by` and `sort_times` share a long list among several cores. `total_by` splits a list of 131,072 times or more into two to four parts, by its size alone, so a total of floats is the same on every machine. `total_by_kind` and `total_report` split it in the same places, and times outside a report's range count toward that size.
+
+The parts are joined in order. Where two have the same period, `join` adds the later one's total to the earlier one's. Both started as `empty`, so add anything that should count just once, such as an opening balance, afterward.
+
+**A failure of `add` may not stop a long list.** With up to 131,071 times, nothing is added after the first failure. In a longer list, a failure stops only its own part. So `add` may still be called for later positions, and if it panics for one, the call panics and you get no failure. Otherwise you get the failure at the earliest position, whichever happened first. So have `add` fail, and not panic, for every bad row. The same goes for `total_by_kind` and `total_report`.
 
 ## Reporting periods
 A `Kind` is a way to divide time into periods, which can follow a business's own calendar. A report has a row for every period of a range, even one with no times. Here the year begins in April:
@@ -143,16 +247,28 @@ FY2027-Q4 $25 so far
 
 A range has its start and not its end. A report's `rows` are the periods that overlap it, earliest first, each with its `period`, its `total` and whether it `is_partial`, meaning that some of the period is outside the range. A row with no times has 0 or `empty`. A time outside the range adds to no row and isn't passed to `add`, and `left_out` is how many there were.
 
-Choosing a kind can fail with a `KindProblem`: `:impossible_month`, `:impossible_weekday` or `:impossible_slot`. A report can fail with a `RangeProblem`, before it reads any time: `:end_before_start`, or `:too_many_rows` for more than 10,000,000. Every row has its own total, so a long report of large totals can take gigabytes (see Speed).
+Choosing a kind can fail with a `KindProblem`: `:impossible_month`, `:impossible_weekday` or `:impossible_slot`. A report can fail with a `RangeProblem`, before it reads any time: `:end_before_start`, or `:too_many_rows` for more than 10,000,000. Every row has its own total, so a long report of large totals can take gigabytes (see [Memory](#memory)).
 
-## The word
-    bits   59-46   45-44     43-42              41-37   36-32   31-26    25-20    19-0
-    field  year    quarter   month in quarter   day     hour    minute   second   microsecond
+## Memory
+**A report's memory grows with its range, even where that has no times.** The longest has ten million rows, which take 320 MB if each total is one Int or F64, as a count is.
 
-All but the year count from 0. A duration of under 28 days is added in one addition, with the fields biased so that the carries ripple (carries.stet). A longer one moves its whole days first. A date's day number, its Monday and its month's length come from tables that its bits index (almanac.stet).
+For other totals, multiply the number of rows by 24 bytes plus the size of one total, since even a row with no times has its own copy of `empty`. An Int or an F64 is 8 bytes, and a record or an array is the sum of its parts. A List or a Text is 24 bytes plus what it holds, which the allocator may round up by a quarter, or to 16 bytes. The limit on rows doesn't limit this, so end a range where your data ends. These were measured for ten times, by day from 2020-01-01 up to 9999-12-31, which is 2,914,634 rows:
+
+| `empty` | Bytes for a row | In all |
+|-|-|-:|
+| `0` | 24 + 8 | 95 MB |
+| A record of four Ints | 24 + 32 | 165 MB |
+| An array of 100 Ints | 24 + 800 | 2.4 GB |
+| A List of 100 Ints | 24 + 24 + 800, and rounding | 2.8 GB |
+
+Until `total_report` returns, each of a list's parts also keeps a total for every period that it has a time in, and a few dozen bytes to find it. So if most rows have times, allow for up to four more totals for each.
+
+Grouping allocates for a new period, a new day of a week or a new month of a fiscal period, and not for a value. An hour, a minute, a second or a slot may allocate once more when it's seen again, and `count_by` may give a longer list a wider table of counts, of up to 4 MB for each part. `sort_times` normally needs about 2 MB for each core.
+
+The tables add about 180 KB to a program, and a call that can use several cores adds about 1 MB.
 
 ## Speed
-These are for ten million times in random order over ten years, on a shared Xeon with four cores, where runs vary by half. To measure your own, run `stet build bench/main.stet -o tmp/bench && tmp/bench`. bench/sales_report.stet times a whole report, from parsing to printing, which takes about 0.6 s, bench/kinds.stet times the other kinds of period and the reports, and bench/printing.stet times each way to print. They share the timer in bench/timing.stet.
+These times are for ten million timestamps in random order over ten years, on a shared Xeon with four cores and AVX-512, where runs vary by half.
 
 | Job | One core | Four cores |
 |-|-:|-:|
@@ -169,68 +285,18 @@ These are for ten million times in random order over ten years, on a shared Xeon
 | Parse | 90 ms | |
 | Print by `add_to`, or by `"{t}"` | 65 ms, 330 ms | |
 
-Grouping allocates for a new period, a new day of a week or a new month of a fiscal period, and not for a value. An hour, a minute, a second or a slot may allocate once more when it's seen again, and `count_by` may give a longer list a wider table of counts, of up to 4 MB for each part. It's quickest when the periods are close together. With millions of groups it takes seconds: about 1.2 s by day with the times spread over all 9,999 years, and 2 to 3 s by minute or second over the ten years. Slots are slower than hours too: those of 90 minutes take about 0.5 s, or 20 ms in `count_report`. `sort_times` normally needs about 2 MB for each core, and the times above are with AVX-512.
+Grouping is quickest when the periods are close together. With millions of groups it takes seconds: about 1.2 s by day with the times spread over all 9,999 years, and 2 to 3 s by minute or second over the ten years. Slots are slower than hours too: those of 90 minutes take about 0.5 s, or 20 ms in `count_report`.
+
+A report's time also grows with its range. One of 200 years by week takes about 9 ms to count. The longest takes about 0.5 s to count and 2.5 s to total.
 
 `add_to` takes the same time for any precision in a native release. In a plain `stet build` of your own project it branches on the precision, as it does in JavaScript, so a random mix of whole seconds, milliseconds and finer times takes about 150 ms. In JavaScript, 100,000 times take about 0.3 s.
 
-A report's time and memory also grow with its range, even where that has no times. One of 200 years by week takes about 9 ms to count. The longest, ten million rows, takes about 0.5 s to count and 2.5 s to total. Its rows take 320 MB if each total is one Int or F64, as a count is.
+To measure on your own machine, run `stet build bench/main.stet -o tmp/bench && tmp/bench`, which times counting, arithmetic, parsing and sorting. bench/kinds.stet times the other kinds of period and the reports, and bench/printing.stet times each way to print. bench/sales_report.stet times a whole report, from parsing to printing, which takes about 0.6 s. They all use the timer in bench/timing.stet.
 
-For other totals, multiply the number of rows by 24 bytes plus the size of one total, since even a row with no times has its own copy of `empty`. An Int or an F64 is 8 bytes, and a record or an array is the sum of its parts. A List or a Text is 24 bytes plus what it holds, which the allocator may round up by a quarter, or to 16 bytes. The limit on rows doesn't limit this, so end a range where your data ends. These were measured for ten times, by day from 2020-01-01 up to 9999-12-31, which is 2,914,634 rows:
+## The word
+These are the fields of the integer that `word()` gives. Integer order is time order, and the start of an hour, a month or a quarter is one mask away.
 
-| `empty` | Bytes for a row | In all |
-|-|-|-:|
-| `0` | 24 + 8 | 95 MB |
-| A record of four Ints | 24 + 32 | 165 MB |
-| An array of 100 Ints | 24 + 800 | 2.4 GB |
-| A List of 100 Ints | 24 + 24 + 800, and rounding | 2.8 GB |
+    bits   59-46   45-44     43-42              41-37   36-32   31-26    25-20    19-0
+    field  year    quarter   month in quarter   day     hour    minute   second   microsecond
 
-Until `total_report` returns, each of a list's parts also keeps a total for every period that it has a time in, and a few dozen bytes to find it. So if most rows have times, allow for up to four more totals for each.
-
-The tables add about 180 KB to a program, and a call that can use several cores adds about 1 MB.
-
-## What's proved
-- Every `DateTime` is a date and time that exists. `DateTime(…)` accepts exactly those and keeps their fields, and `from_word` accepts exactly their words.
-- `word()` has the layout that's shown above, and `from_word` gives the same time back.
-- Integer order is time order, and `<` agrees with it.
-- `plus`, `minus` and `plus_days` move a time by exactly the amount given, and `since` is the exact difference.
-- `plus_months` and `plus_years` keep the day and the time, or land on the last day of a shorter month.
-- Those five additions fail exactly when the result is outside the years 1 to 9999.
-- `months_since` is the most months that fit between two times, and undoes `plus_months`. `periods_since`, `weekday` and `quarter` follow the calendar.
-- `truncate` gives the start of the period, for every unit.
-- `moment` is Unix time, and `from_moment` undoes it, failing only outside those years.
-- `parse` accepts exactly the well-formed texts of real times, and gives the time that's in the text. iso_text.stet says what's well formed.
-- What's printed by `"{t}"`, `add_to` or `ascii` reads back as the same time, and `date_text` as the same date.
-- `"{t}"` and `add_to` print no point for a whole second, three places for whole milliseconds, and six for any other time. `add_to` keeps what the text had, and its two ways of appending, for builds with vectors and without, give the same text.
-- `sort_times` gives the same times, in order.
-- A kind can be chosen for exactly the months, weekdays and minutes given above, and its periods begin just where the table of kinds says. `kind.truncate` gives the start of a time's period, and `periods_between` is how many periods apart two times are.
-- Every time is between the first and last microsecond of just one period of a kind, and the next period begins a microsecond after that one's last. `period.plus` moves by that many periods, and fails exactly when there's no such period.
-- `count_by` and `count_by_kind` give one group for each period that has a time, earliest first, with exactly its number of times. The counts add up to the list's size.
-- `Groups` finds the total of a time's own period, or adds an empty one, and leaves the others alone. `in_order` lists each period once, earliest first, with its total.
-- `Groups.get` gives the total that `in_order` lists for a time's period, and none exactly if that isn't listed. It can't change the `Groups`, which it only borrows to read.
-- `total_by` and `total_by_kind` give one group for each period that has a time, and no others, earliest first.
-- `count_report` has one row for each period that overlaps the range, in order, which is partial exactly if some of it is outside. Each row has exactly its number of times in the range, and the rows and `left_out` add up to the list's size. It fails exactly when the end is before the start or there are too many rows.
-- When `total_report` succeeds, so would `count_report`, with the same periods, partial rows and `left_out`.
-- Making, parsing or truncating a time never allocates. Nor do the five additions, the differences, `ascii` or `Groups.get`.
-- Every loop ends, and nothing in the main module panics, short of running out of memory. `total_by`, `total_by_kind` and `total_report` aren't in that module. They pass on a panic of your own `add` or `join`, and only end if those do.
-
-### Where the proofs stop
-- For `total_by`, `total_by_kind` and `total_report`, the periods are proved, but the totals in them are only tested.
-- They rely on what the tables for the calendar, parsing and printing hold, which every build checks item by item.
-- They rely on Stet's own sorts and parallel loops doing what they say.
-- `Groups` is proved with Int totals, and that includes its not panicking. The three calls that total a whole list are proved with the totals and closures that this repository's programs pass. Other types of total, such as lists and texts, are only tested.
-- That a call never allocates is checked in this package's own native build, and not again in yours.
-- Your own `must not panic` can't use the package's proof. It refuses `count_by`, `total_by` and `sort_times`, and may refuse others, such as `truncate`, `plus`, `from_moment` and the calls for kinds and reports. `must only panic explicitly` accepts them all.
-- The proofs are of the Stet source. The JavaScript that's generated from it is only tested.
-- `Groups.total` has no claim of its own. What's proved is the private call that finds its total, and `count_by`, which counts through it.
-
-## What's only tested
-- That `total_by` adds each time once, to its own period's total, joins the parts that have that period in order, and fails with the earliest failure, after which a list of under 131,072 times has nothing added. It's compared with `Groups`, and checked on ten million times.
-- The same of `total_by_kind` and `total_report`, and that `total_report` only fails for its range or for `add`.
-- Labels, and that no two periods of a kind share one. They're compared with a plain calendar's, and for every kind, checked to keep rising over 1,500 periods at the start, the middle and the end of the years.
-- That grouping allocates nothing for a value. Tests count the bytes that each way of grouping takes as the same times repeat, with the periods close together and far apart, and that a report takes as its times double. One part is proved: `Groups` adds nothing to its index for a plain day, month, quarter or year that it has already seen.
-- That the fast paths accept ordinary input. The proofs show that the answer is right on any path. No test has a time limit for grouping or sorting, so only the benchmarks would show that a call had stopped using one.
-- That `Groups.get` doesn't search the periods. A script looks up ten million times among five million.
-- That appending in JavaScript doesn't slow down as the text grows, and gives the same text as a native build. test/javascript.sh checks both, and needs node.
-- Which `Problem`, `KindProblem` or `RangeProblem` a failure has, and that JSON uses the printed text.
-
-The tests also compare the package with a plain calendar, a plain parser and printer, and std's calendar. test/callers_guards.sh checks that the generic code leaves no guard for a caller to prove, and slow/as_a_dependency.sh proves four programs in a project that has added the package.
+All but the year count from 0. A duration of under 28 days is added in one addition, with the fields biased so that the carries ripple (carries.stet). A longer one moves its whole days first. A date's day number, its Monday and its month's length come from tables that its bits index (almanac.stet).
