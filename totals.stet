@@ -55,6 +55,8 @@ pub fn total_by_kind<Total: Owned + Copy, E>(
   parts = map_parts(times.size, (from, to) => total_part(times, from, to, kind, empty, add))
 
   spec (bounds, found) = (part_bounds(times.size), parts)
+
+  // Each part has just the periods of its own times.
   prove every n, part in parts {
     part.groups.kind == kind
       and are_period_starts(part.groups.starts, times[bounds[n]..bounds[n + 1]], kind)

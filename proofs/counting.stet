@@ -88,8 +88,6 @@ proof fn parts_add_up(
   if tallies.size > 0 {
     spec n = tallies.size - 1
     parts_add_up(tallies[..n], times, bounds, shift, key)
-    prove total_at(tallies, key)
-      == total_at(tallies[..n], key) + times_with_key(times[bounds[n]..bounds[n + 1]], shift, key)
   }
 }
 

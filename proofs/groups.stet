@@ -91,9 +91,6 @@ proof fn periods_keep_order(a: DateTime, b: DateTime, kind: Kind) {
 
   claim period_start(a, kind).word <= period_start(b, kind).word
 
-  truncating_gives_its_start(a, kind)
-  truncating_gives_its_start(b, kind)
-  prove a.word <= b.word
   numbers_keep_order(a, b, kind)
   a_start_comes_first(period_start(a, kind), period_start(b, kind), kind)
 }

@@ -81,9 +81,6 @@ proof fn row_counts_add_up(
   if parts.size > 0 {
     spec n = parts.size - 1
     row_counts_add_up(parts[..n], times, bounds, span, row)
-    prove parts.sum(counts => counts[row])
-      == parts[..n].sum(counts => counts[row])
-        + times_in_row(times[bounds[n]..bounds[n + 1]], span, row)
   }
 }
 
